@@ -1,5 +1,7 @@
 // Exact decimal numbers of any length.
 
+part rounding
+
 import decimal
 
 pub type Digit = u8 where it <= 9

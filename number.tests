@@ -42,3 +42,46 @@ test "Ints, Decimals and floats convert exactly" {
 test "every finite float converts" (value: F64) {
   expect (Number.of_float(value) is not none) == value.is_finite()
 }
+
+fn rounds_to(text: Str, place: Int, mode: Round, expected: Str) -> Bool {
+  Number.parse(text).rounded(place, mode) == Number.parse(expected)
+}
+
+test "each mode breaks a tie in its own way" {
+  (mode, expected) = each(
+    (Round.up, [-3, 3, 4]),
+    (Round.down, [-2, 2, 3]),
+    (Round.ceiling, [-2, 3, 4]),
+    (Round.floor, [-3, 2, 3]),
+    (Round.half_up, [-3, 3, 4]),
+    (Round.half_down, [-2, 2, 3]),
+    (Round.half_even, [-2, 2, 4]),
+  )
+
+  for at, text in ["-2.5", "2.5", "3.5"] { expect rounds_to(text, 0, mode, "{expected[at]}") }
+}
+
+test rounds_to {
+  "1.005", -2, :half_up, "1.01"                         => true
+  "1.4949", -2, :half_up, "1.49"                        => true
+  "2.50000000000000000000000000001", 0, :half_even, "3" => true
+  "999.995", -2, :half_even, "1000"                     => true
+  "1.0001", -2, :half_even, "1"                         => true
+  "0.5", 0, :half_even, "0"                             => true
+  "0.05", 0, :half_up, "0"                              => true
+  "1e-9000", -2, :up, "0.01"                            => true
+  "-0.001", -2, :half_even, "0"                         => true
+  "0", 3, :up, "0"                                      => true
+  "1250", 2, :half_even, "1200"                         => true
+}
+
+test "small numbers round as std's division does" {
+  mode = each(Round.all)
+  for place in 0..=4 {
+    for value in -1100..=1100 {
+      unit = 10.pow(place)
+      units = value.mul_div(1, unit, mode) else panic("it's small")
+      expect Number.of_int(value).rounded(place, mode) == Number.of_int(units * unit)
+    }
+  }
+}
