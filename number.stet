@@ -1,6 +1,6 @@
 // Exact decimal numbers of any length.
 
-part rounding
+part rounding, proofs/digits
 
 import decimal
 
@@ -61,6 +61,23 @@ pub fn Number.magnitude(self) -> Int {
   if @is_zero() { 0 } else { @exponent + @digits.size - 1 }
 }
 
+// The number as a count of 10^`place`. It's exact if the number is a multiple of that.
+pub spec fn Number.units(self, place: Int) -> Int {
+  count = value_of(@digits) * Int(10).power(@exponent - place)
+  if @is_negative { -count } else { count }
+}
+
+pub spec fn Number.is_multiple_of(self, place: Int) -> Bool {
+  @digits.size == 0 or @exponent >= place
+}
+
+pub spec fn value_of(digits: [Digit]) -> Int {
+  claim result >= 0
+
+  last = digits.last() else return 0
+  value_of(digits[..digits.size - 1]) * 10 + last
+}
+
 fn from_printed(text: Str) -> Number {
   from_written(decimal.split(text) else panic("std prints a finite number as a decimal"))
 }
@@ -76,9 +93,14 @@ fn from_written(written: decimal.Written) -> Number {
 
 fn without_trailing_zeros(is_negative: Bool, take digits: List<Digit>, exponent: Int) -> Number {
   require digits.size == 0 or digits[0] != 0
+  claim result.is_multiple_of(exponent)
+  claim result.units(exponent)
+    == if is_negative { -value_of(old digits) } else { value_of(old digits) }
 
   last = digits.find_last_where(digit => digit != 0)
     else return Number { is_negative: false, digits: [], exponent: 0 }
+  proof value_splits(digits, last + 1)
+  proof zeros_are_zero(digits[last + 1..])
   zeros = digits.size - last - 1
   digits.truncate(last + 1)
   Number { is_negative, digits, exponent: exponent + zeros }
