@@ -1,0 +1,28 @@
+// A finished text, with the labeled parts that it's made of.
+
+pub type PartKind =
+  | integer   // a run of digits before the decimal separator
+  | group     // the separator between two such runs
+  | decimal   // the decimal separator
+  | fraction  // the digits after it
+  | minus
+  | plus
+  | symbol   // a currency symbol or a percent sign
+  | literal  // anything else, such as a space or an accountant's parenthesis
+
+pub data Part { kind: PartKind, text: Text }
+
+pub type Formatted { pub readonly text: Text = "", pub readonly parts: List<Part> = [] }
+  claim @text.bytes == @parts.flat_map(part => part.text.bytes)
+  claim every part in @parts { part.text.size > 0 }
+
+pub Formatted is Shown {
+  fn text(self) -> Text { @text }
+}
+
+// Appends a part, unless it's empty.
+internal fn Formatted.add(edit self, kind: PartKind, take text: Text) {
+  if text.is_empty() { return }
+  @text.add(text)
+  @parts.push(Part { kind, text })
+}
