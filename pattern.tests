@@ -1,0 +1,56 @@
+fn Affixes.sketch(self) -> Text { "{sketch_tokens(@prefix)}n{sketch_tokens(@suffix)}" }
+
+fn sketch_tokens(tokens: [Token]) -> Text {
+  tokens.map(token => if token is :literal(char) { "{char}" } else { "<{token}>" }).join("")
+}
+
+fn signs_of(text: Str) -> Text {
+  pattern = Pattern.parse(text)
+  [pattern.unsigned, pattern.negative, pattern.positive].map(one => one.sketch()).join(" | ")
+}
+
+test signs_of {
+  "0"        => "n | <minus>n | <plus>n"
+  "%0"       => "<percent>n | <minus><percent>n | <plus><percent>n"
+  "¤ 0;¤ 0-" => "<currency> n | <currency> n<minus> | <currency> n<plus>"
+  "¤0;(¤0)"  => "<currency>n | (<currency>n) | <plus><currency>n"
+  "0 Mio."   => "n Mio. | <minus>n Mio. | <plus>n Mio."
+}
+
+fn unsigned_of(text: Str) -> Text { Pattern.parse(text).unsigned.sketch() }
+
+test unsigned_of {
+  "'#1;-'0"      => "#1;-n"
+  "0 o''clock"   => "n o'clock"
+  "0 'o''clock'" => "n o'clock"
+  "'Rs.'0"       => "Rs.n"
+}
+
+test "the digits give the groups and the places" {
+  expect Pattern.parse("#,##,##0.0##").layout == Layout {
+    groups: GroupSizes { first: 3, later: 2 },
+    min_integer_digits: 1,
+    min_places: 1,
+    max_places: 3,
+  }
+
+  expect Pattern.parse("#,###0").layout.groups == GroupSizes { first: 4, later: 4 }
+  expect Pattern.parse("00").layout
+    == Layout { groups: none, min_integer_digits: 2, min_places: 0, max_places: 0 }
+}
+
+test "a pattern that can't be followed is refused" {
+  expect Pattern.parse("0 o'clock") fails :unclosed_quote
+  expect Pattern.parse(each("0.05", "@@#", "*x0", "0‰")) fails :unsupported
+  expect Pattern.parse(each("", "K", "'0'", "0;", ";0")) fails :no_digits
+  expect Pattern.parse("0;-0;0") fails :extra_pattern
+  expect Pattern.parse(
+    each("0#", "0.#0", "#,,##0", "#,##0,", "0.0,0", "0.0.0", "0E0", "Rs.0")
+  ) fails :malformed_digits
+}
+
+test "no pattern panics" (picks: [u8]) {
+  alphabet = "#0,.;'-¤x".char_list()
+  text = Text.from_chars(picks.map(pick => alphabet[Int(pick) % alphabet.size]))
+  _ = Pattern.parse(text) catch _ { return }
+}
