@@ -1,0 +1,36 @@
+fn refusal(description: Description) -> Text {
+  _ = Locale(description) catch e { return "{e}" }
+  "accepted"
+}
+
+test refusal {
+  Description {}                                 => "accepted"
+  Description { digits: "〇一二三四五六七八九" } => "accepted"
+  Description { decimal: "," }                   => "the locale's group must differ from decimal"
+  Description { plus: "-" }                      => "the locale's plus must differ from minus"
+  Description { minus: "" }                      => "the locale's minus can't be empty"
+  Description { group: "0" }                     => "the locale's group can't have a digit in it"
+  Description { plain_pattern: "n" }             => "the locale's plain_pattern has no 0 or #"
+}
+
+test "there have to be ten different digits" {
+  digits = each("", "012345678", "0123456780", "0123456789A", "01234567899")
+  expect Locale(Description { digits }) fails InvalidLocale {
+    field: "digits",
+    problem: :not_ten_digits,
+  }
+}
+
+test "a pattern can't lose the sign" {
+  expect Locale(Description { plain_pattern: each("0;0", "0;+0", "-0;-0") }) fails InvalidLocale {
+    field: "plain_pattern",
+    problem: :no_sign,
+  }
+}
+
+test "a plain number has no symbol" {
+  expect Locale(Description { plain_pattern: each("0%", "¤0", "0;-0%") }) fails InvalidLocale {
+    field: "plain_pattern",
+    problem: :wrong_symbols,
+  }
+}
