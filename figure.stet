@@ -16,6 +16,10 @@ pub fn Figure.new(value: Number, rules: Rules) -> Figure {
   lay_out(rounded, rules.min_integer_digits, rules.precision.min_places(rounded.magnitude()))
 }
 
+pub fn Figure.is_zero(self) -> Bool {
+  @integer.all(digit => digit == 0) and @fraction.all(digit => digit == 0)
+}
+
 // Puts zeros around a number's digits, and splits them at the decimal point.
 fn lay_out(number: Number, min_integer_digits: Int, min_places: Int) -> Figure {
   require min_places >= 0

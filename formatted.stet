@@ -12,7 +12,7 @@ pub type PartKind =
 
 pub data Part { kind: PartKind, text: Text }
 
-pub type Formatted { pub readonly text: Text = "", pub readonly parts: List<Part> = [] }
+pub type Formatted { pub readonly text: Text, pub readonly parts: List<Part> }
   claim @text.bytes == @parts.flat_map(part => part.text.bytes)
   claim every part in @parts { part.text.size > 0 }
 
@@ -20,9 +20,15 @@ pub Formatted is Shown {
   fn text(self) -> Text { @text }
 }
 
-// Appends a part, unless it's empty.
+internal fn Formatted.new() -> Formatted { Formatted { text: "", parts: [] } }
+
+// Appends a part, unless it's empty. Literal text that follows other literal text joins its part.
 internal fn Formatted.add(edit self, kind: PartKind, take text: Text) {
   if text.is_empty() { return }
   @text.add(text)
-  @parts.push(Part { kind, text })
+  if kind is :literal and edit @parts.last() is some(last) and last.kind is :literal {
+    last.text.add(text)
+  } else {
+    @parts.push(Part { kind, text })
+  }
 }

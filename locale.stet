@@ -1,6 +1,13 @@
 // A locale's tables, as a user describes them and as they're kept once they've been checked.
 
-import ./pattern { InvalidPattern, Pattern }
+part formatting
+
+import ./figure { Figure, Rules }
+import ./formatted { Formatted }
+import ./grouping
+import ./number { Digit, Number }
+import ./options { Options, SignDisplay }
+import ./pattern { InvalidPattern, Layout, Pattern, Sign, Token }
 
 // The defaults are those of English. Patterns are written as in CLDR.
 pub data Description {
@@ -43,11 +50,7 @@ pub InvalidLocale is Shown {
   }
 }
 
-pub type Locale {
-  internal readonly description: Description,
-  internal readonly digits: List<Char>,
-  internal readonly plain: Pattern,
-}
+pub type Locale { description: Description, digits: List<Char>, plain: Pattern }
   claim @digits.size == 10
 
 // Checks all of a description, so that formatting can't fail. It refuses one that would make two

@@ -19,6 +19,8 @@ pub data Layout {
 
 pub data Pattern { layout: Layout, unsigned: Affixes, negative: Affixes, positive: Affixes }
 
+pub type Sign = unsigned | negative | positive
+
 pub table InvalidPattern | message: Str {
   unclosed_quote         | "has a quote that isn't closed"
   unsupported            | "has one of 1 to 9, @, * and ‰ outside quotes, which isn't supported"
@@ -46,6 +48,14 @@ pub fn Pattern.parse(text: Str) -> Pattern fails InvalidPattern {
   }
 
   Pattern { layout: first.layout, unsigned: first.affixes, negative, positive }
+}
+
+pub fn Pattern.affixes(self, sign: Sign) -> read Affixes {
+  match sign {
+    :unsigned => @unsigned
+    :negative => @negative
+    :positive => @positive
+  }
 }
 
 pub fn Affixes.count(self, wanted: Token) -> Int {

@@ -1,0 +1,33 @@
+// Formats exact decimals as plain, percent, currency or compact numbers, from a locale's tables.
+
+pub module
+
+import ./formatted
+import ./locale
+import ./number
+import ./options
+import ./pattern
+import ./precision
+
+// The value to format.
+pub type Number = number.Number
+pub type Digit = number.Digit
+pub type InvalidNumber = number.InvalidNumber
+
+// The locale, which has the methods that format.
+pub type Locale = locale.Locale
+pub type Description = locale.Description
+pub type InvalidLocale = locale.InvalidLocale
+pub type Problem = locale.Problem
+pub type InvalidPattern = pattern.InvalidPattern
+
+// The caller's choices.
+pub type Options = options.Options
+pub type Precision = precision.Precision
+pub type PrecisionCase = precision.PrecisionCase
+pub type SignDisplay = options.SignDisplay
+
+// The result.
+pub type Formatted = formatted.Formatted
+pub type Part = formatted.Part
+pub type PartKind = formatted.PartKind
