@@ -2,24 +2,41 @@
 
 part of locale
 
+const no_break_space = "\u{a0}"
+
 pub fn Locale.format(self, value: Number, options: Options = Options {}) -> Formatted {
-  pattern = @plain
+  pattern = @pattern_for(options.style)
   figure = Figure(value, rules_for(pattern.layout, options))
   affixes = pattern.affixes(sign_of(figure, options.sign))
 
   var out = Formatted()
-  @write_affix(edit out, affixes.prefix)
-  @write_figure(edit out, figure, pattern.layout, options)
-  @write_affix(edit out, affixes.suffix)
+  @write_prefix(edit out, affixes, options.style)
+  @write_figure(edit out, figure, options)
+  @write_suffix(edit out, affixes, options.style)
   out
+}
+
+fn Locale.pattern_for(self, style: Style) -> read Pattern {
+  match style {
+    :plain => @plain
+    :percent => @percent
+    :currency(_) => @currency
+    :accounting(_) => @accounting
+  }
 }
 
 fn rules_for(layout: Layout, options: Options) -> Rules {
   Rules {
-    precision: options.precision else :places(layout.min_places, layout.max_places),
+    precision: options.precision else default_precision(layout, options),
     rounding: options.rounding,
     min_integer_digits: options.min_integer_digits else layout.min_integer_digits,
+    scale: if options.style is :percent { 2 } else { 0 },
   }
+}
+
+fn default_precision(layout: Layout, options: Options) -> Precision {
+  if options.style.money() is some(currency) { return :places(currency.places, currency.places) }
+  :places(layout.min_places, layout.max_places)
 }
 
 fn sign_of(figure: Figure, display: SignDisplay) -> Sign {
@@ -34,34 +51,55 @@ fn sign_of(figure: Figure, display: SignDisplay) -> Sign {
   }
 }
 
-fn Locale.write_affix(self, edit out: Formatted, tokens: [Token]) {
+fn Locale.write_prefix(self, edit out: Formatted, affixes: Affixes, style: Style) {
+  @write_tokens(edit out, affixes.prefix, style)
+  if affixes.prefix.last() is some(:currency) and needs_gap(currency_symbol(style).chars.last()) {
+    out.add(:literal, no_break_space)
+  }
+}
+
+fn Locale.write_suffix(self, edit out: Formatted, affixes: Affixes, style: Style) {
+  if affixes.suffix.first() is some(:currency) and needs_gap(currency_symbol(style).chars.first()) {
+    out.add(:literal, no_break_space)
+  }
+
+  @write_tokens(edit out, affixes.suffix, style)
+}
+
+// Whether this character of a currency's symbol has to be kept apart from the digits. It's CLDR's
+// rule, which gives $5 but CHF 5, and keeps "Rs." from looking like the start of a fraction.
+fn needs_gap(edge: Char?) -> Bool {
+  edge is some(char) and unicode.category(char).label[0] is not 'S' | 'Z'
+}
+
+fn currency_symbol(style: Style) -> Str {
+  style.money()?.symbol else panic("Locale.new only allows ¤ in the patterns for money")
+}
+
+fn Locale.write_tokens(self, edit out: Formatted, tokens: [Token], style: Style) {
   for token in tokens {
     match token {
       :literal(char) => out.add(:literal, "{char}")
       :minus => out.add(:minus, @description.minus)
       :plus => out.add(:plus, @description.plus)
-      :percent | :currency => panic("Locale.new refuses a symbol in a plain pattern")
+      :percent => out.add(:symbol, @description.percent)
+      :currency => out.add(:symbol, currency_symbol(style))
     }
   }
 }
 
-fn Locale.write_figure(
-  self,
-  edit out: Formatted,
-  figure: Figure,
-  layout: Layout,
-  options: Options,
-) {
-  sizes = if options.is_grouped { layout.groups } else { none }
+fn Locale.write_figure(self, edit out: Formatted, figure: Figure, options: Options) {
+  separators = if options.style.money() is none { @separators } else { @money_separators }
+  sizes = if options.is_grouped { @pattern_for(options.style).layout.groups } else { none }
   var start = 0
   for size in grouping.split(figure.integer.size, sizes, @description.min_grouping_digits) {
-    if start > 0 { out.add(:group, @description.group) }
+    if start > 0 { out.add(:group, separators.group) }
     out.add(:integer, @spell(figure.integer[start..start + size]))
     start += size
   }
 
   if figure.fraction.is_empty() { return }
-  out.add(:decimal, @description.decimal)
+  out.add(:decimal, separators.decimal)
   out.add(:fraction, @spell(figure.fraction))
 }
 

@@ -2,23 +2,34 @@
 
 part formatting
 
+import unicode
 import ./figure { Figure, Rules }
 import ./formatted { Formatted }
 import ./grouping
 import ./number { Digit, Number }
-import ./options { Options, SignDisplay }
-import ./pattern { InvalidPattern, Layout, Pattern, Sign, Token }
+import ./options { Options, SignDisplay, Style }
+import ./pattern { Affixes, InvalidPattern, Layout, Pattern, Sign, Token }
+import ./precision { Precision }
 
-// The defaults are those of English. Patterns are written as in CLDR.
+// A field that's left out has its English value, if it isn't optional. Patterns are written as in
+// CLDR.
 pub data Description {
   digits: Text = "0123456789",
   decimal: Text = ".",
   group: Text = ",",
   minus: Text = "-",
   plus: Text = "+",
+  percent: Text = "%",
   // How many digits it takes to start a second group. With 2, it's 1234 but 12,345.
   min_grouping_digits: Size = 1,
   plain_pattern: Text = "#,##0.###",
+  percent_pattern: Text = "#,##0%",
+  currency_pattern: Text = "¤#,##0.00",
+  // If there's none, it's the currency pattern.
+  accounting_pattern: Text? = none,
+  // A few locales have other separators for money.
+  currency_decimal: Text? = none,
+  currency_group: Text? = none,
 }
 
 pub type Problem =
@@ -50,7 +61,18 @@ pub InvalidLocale is Shown {
   }
 }
 
-pub type Locale { description: Description, digits: List<Char>, plain: Pattern }
+data Separators { decimal: Text, group: Text }
+
+pub type Locale {
+  description: Description,
+  digits: List<Char>,
+  separators: Separators,
+  money_separators: Separators,
+  plain: Pattern,
+  percent: Pattern,
+  currency: Pattern,
+  accounting: Pattern,
+}
   claim @digits.size == 10
 
 // Checks all of a description, so that formatting can't fail. It refuses one that would make two
@@ -59,15 +81,25 @@ pub fn Locale.new(take description: Description) -> Locale fails InvalidLocale {
   digits = description.digits.char_list()
   if digits.size != 10 or Set.of(digits).size != 10 { refuse("digits", :not_ten_digits) }
 
-  check_mark("decimal", description.decimal, digits)
-  check_mark("group", description.group, digits)
   check_mark("minus", description.minus, digits)
   check_mark("plus", description.plus, digits)
-  if description.group == description.decimal { refuse("group", :same_as("decimal")) }
+  check_mark("percent", description.percent, digits)
   if description.plus == description.minus { refuse("plus", :same_as("minus")) }
 
-  plain = read_pattern("plain_pattern", description.plain_pattern)
-  Locale { description, digits, plain }
+  separators = read_separators("", description.decimal, description.group, digits)
+  money_decimal = description.currency_decimal else description.decimal
+  money_group = description.currency_group else description.group
+  accounting_pattern = description.accounting_pattern else description.currency_pattern
+  Locale {
+    description,
+    digits,
+    separators,
+    money_separators: read_separators("currency_", money_decimal, money_group, digits),
+    plain: read_pattern("plain_pattern", description.plain_pattern, none),
+    percent: read_pattern("percent_pattern", description.percent_pattern, :percent),
+    currency: read_pattern("currency_pattern", description.currency_pattern, :currency),
+    accounting: read_pattern("accounting_pattern", accounting_pattern, :currency),
+  }
 }
 
 fn refuse(field: Str, take problem: Problem) -> never fails InvalidLocale {
@@ -79,10 +111,26 @@ fn check_mark(field: Str, mark: Str, digits: [Char]) fails InvalidLocale {
   if mark.chars.any(char => digits.has(char)) { refuse(field, :has_digit) }
 }
 
-fn read_pattern(field: Str, text: Str) -> Pattern fails InvalidLocale {
+fn read_separators(field_prefix: Str, decimal: Str, group: Str, digits: [Char]) -> Separators
+    fails InvalidLocale {
+  check_mark("{field_prefix}decimal", decimal, digits)
+  check_mark("{field_prefix}group", group, digits)
+  if group == decimal {
+    refuse("{field_prefix}group", :same_as("{field_prefix}decimal"))
+  }
+
+  Separators { decimal, group }
+}
+
+// `symbol` is the one that the pattern has to have, with each sign.
+fn read_pattern(field: Str, text: Str, symbol: Token?) -> Pattern fails InvalidLocale {
   pattern = Pattern.parse(text) catch problem { refuse(field, :bad_pattern(problem)) }
   for affixes in [pattern.unsigned, pattern.negative] {
-    if affixes.count(:percent) + affixes.count(:currency) > 0 { refuse(field, :wrong_symbols) }
+    for token in [Token.percent, Token.currency] {
+      if affixes.count(token) != if symbol == token { 1 } else { 0 } {
+        refuse(field, :wrong_symbols)
+      }
+    }
   }
 
   if pattern.negative == pattern.unsigned or pattern.negative == pattern.positive {

@@ -7,6 +7,7 @@ test refusal {
   Description {}                                 => "accepted"
   Description { digits: "〇一二三四五六七八九" } => "accepted"
   Description { decimal: "," }                   => "the locale's group must differ from decimal"
+  Description { currency_decimal: "," }          => "the locale's currency_group must differ from currency_decimal"
   Description { plus: "-" }                      => "the locale's plus must differ from minus"
   Description { minus: "" }                      => "the locale's minus can't be empty"
   Description { group: "0" }                     => "the locale's group can't have a digit in it"
@@ -33,4 +34,14 @@ test "a plain number has no symbol" {
     field: "plain_pattern",
     problem: :wrong_symbols,
   }
+}
+
+test "a percentage or an amount has its own symbol, once, whatever its sign" {
+  expect Locale(Description {
+    percent_pattern: each("0", "0%%", "0%;-0", "¤0%"),
+  }) fails InvalidLocale { field: "percent_pattern", problem: :wrong_symbols }
+
+  expect Locale(Description {
+    accounting_pattern: each("0", "¤¤0", "¤0;(0)"),
+  }) fails InvalidLocale { field: "accounting_pattern", problem: :wrong_symbols }
 }

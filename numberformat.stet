@@ -23,6 +23,8 @@ pub type InvalidPattern = pattern.InvalidPattern
 
 // The caller's choices.
 pub type Options = options.Options
+pub type Style = options.Style
+pub type Currency = options.Currency
 pub type Precision = precision.Precision
 pub type PrecisionCase = precision.PrecisionCase
 pub type SignDisplay = options.SignDisplay

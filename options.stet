@@ -2,15 +2,32 @@
 
 import ./precision { Precision }
 
+// `places` is how many the currency usually has, such as 0 for yen and 3 for Kuwaiti dinars.
+pub data Currency { symbol: Text, places: Size = 2 }
+
+pub type Style =
+  | plain
+  | percent  // shows 0.25 as 25%
+  | currency(Currency)
+  | accounting(Currency)  // the same, but many locales put a negative amount in parentheses
+
 // Which numbers get a sign. This goes by the rounded value, and zero is never negative.
 pub type SignDisplay = negative | always | except_zero | hidden
 
 pub data Options {
-  // By default, it's the number of places in the locale's pattern.
+  style: Style = :plain,
+  // By default, it's the currency's number of places, or else that of the locale's pattern.
   precision: Precision? = none,
   rounding: Round = :half_even,
   sign: SignDisplay = :negative,
   is_grouped: Bool = true,
   // By default, it's the number of zeros before the point in the locale's pattern.
   min_integer_digits: Size? = none,
+}
+
+internal fn Style.money(self) -> read Currency? {
+  match self {
+    :currency(currency) | :accounting(currency) => currency
+    :plain | :percent => none
+  }
 }
