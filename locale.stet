@@ -10,8 +10,9 @@ import ./number { Digit, Number }
 import ./options { Options, SignDisplay, Style }
 import ./pattern { Affixes, InvalidPattern, Layout, Pattern, Sign, Token }
 import ./precision { Precision }
+import ./short_forms { InvalidShortForm, ShortForm, ShortForms }
 
-// A field that's left out has its English value, if it isn't optional. Patterns are written as in
+// Digits, marks and patterns that are left out are those of English. Patterns are written as in
 // CLDR.
 pub data Description {
   digits: Text = "0123456789",
@@ -30,6 +31,8 @@ pub data Description {
   // A few locales have other separators for money.
   currency_decimal: Text? = none,
   currency_group: Text? = none,
+  // With none, a compact number is rounded but not shortened.
+  short_forms: List<ShortForm> = [],
 }
 
 pub type Problem =
@@ -40,6 +43,7 @@ pub type Problem =
   | bad_pattern(InvalidPattern)
   | wrong_symbols
   | no_sign
+  | bad_short_form(InvalidShortForm)
 
 // `field` names the field of the Description that's at fault.
 pub data InvalidLocale { field: Text, problem: Problem }
@@ -55,6 +59,7 @@ pub InvalidLocale is Shown {
       :wrong_symbols =>
         "must have one ¤ if it's for money, one % if it's for percents, and no others"
       :no_sign => "must write a negative number differently from a positive one"
+      :bad_short_form(problem) => "{problem}"
     }
 
     "the locale's {@field} {reason}"
@@ -72,6 +77,7 @@ pub type Locale {
   percent: Pattern,
   currency: Pattern,
   accounting: Pattern,
+  short_forms: ShortForms,
 }
   claim @digits.size == 10
 
@@ -99,6 +105,9 @@ pub fn Locale.new(take description: Description) -> Locale fails InvalidLocale {
     percent: read_pattern("percent_pattern", description.percent_pattern, :percent),
     currency: read_pattern("currency_pattern", description.currency_pattern, :currency),
     accounting: read_pattern("accounting_pattern", accounting_pattern, :currency),
+    short_forms: ShortForms(description.short_forms) catch problem {
+      refuse("short_forms", :bad_short_form(problem))
+    },
   }
 }
 

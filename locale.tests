@@ -8,6 +8,7 @@ test refusal {
   Description { digits: "〇一二三四五六七八九" } => "accepted"
   Description { decimal: "," }                   => "the locale's group must differ from decimal"
   Description { currency_decimal: "," }          => "the locale's currency_group must differ from currency_decimal"
+  Description { short_forms: [ShortForm { magnitude: 3, pattern: "K" }] } => "the locale's short_forms row for magnitude 3 has no 0 or #"
   Description { plus: "-" }                      => "the locale's plus must differ from minus"
   Description { minus: "" }                      => "the locale's minus can't be empty"
   Description { group: "0" }                     => "the locale's group can't have a digit in it"

@@ -8,6 +8,7 @@ import ./number
 import ./options
 import ./pattern
 import ./precision
+import ./short_forms
 
 // The value to format.
 pub type Number = number.Number
@@ -17,9 +18,12 @@ pub type InvalidNumber = number.InvalidNumber
 // The locale, which has the methods that format.
 pub type Locale = locale.Locale
 pub type Description = locale.Description
+pub type ShortForm = short_forms.ShortForm
 pub type InvalidLocale = locale.InvalidLocale
 pub type Problem = locale.Problem
 pub type InvalidPattern = pattern.InvalidPattern
+pub type InvalidShortForm = short_forms.InvalidShortForm
+pub type ShortFormFault = short_forms.ShortFormFault
 
 // The caller's choices.
 pub type Options = options.Options

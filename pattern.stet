@@ -58,6 +58,9 @@ pub fn Pattern.affixes(self, sign: Sign) -> read Affixes {
   }
 }
 
+// Whether a negative number is just the unsigned one with a minus in front.
+pub fn Pattern.has_usual_negative(self) -> Bool { @negative == @unsigned.after(:minus) }
+
 pub fn Affixes.count(self, wanted: Token) -> Int {
   @prefix.count(token => token == wanted) + @suffix.count(token => token == wanted)
 }

@@ -1,0 +1,93 @@
+// A locale's table of short forms, such as K and M.
+
+import unicode
+import ./pattern { InvalidPattern, Pattern, Token }
+
+// One row, as CLDR writes it. It's used from 10^`magnitude` until the next row, and the pattern's
+// zeros are the digits that 10^`magnitude` keeps. So 3 with "0K" writes 1000 as 1K, and 10 with
+// "00 mil M" writes 10^10 as 10 mil M. A pattern with no text, such as "0", writes numbers in full.
+pub data ShortForm { magnitude: u16, pattern: Text }
+
+// A row that's been read. A number is divided by 10^`power`, and written between the two texts.
+pub data Row { magnitude: u16, power: u16, prefix: Text, suffix: Text } where power <= magnitude
+
+pub type ShortForms { pub readonly rows: List<Row> }
+  claim every i in 0..@rows.size {
+    every j in 0..i { @rows[j].magnitude < @rows[i].magnitude }
+  }
+
+pub type ShortFormFault =
+  | bad_pattern(InvalidPattern)
+  | not_zeros_and_text
+  | too_many_zeros
+  | repeated
+  | ambiguous
+
+pub data InvalidShortForm { magnitude: u16, fault: ShortFormFault }
+
+pub InvalidShortForm is Shown {
+  fn text(self) -> Text {
+    reason = match @fault {
+      :bad_pattern(problem) => problem.message
+      :not_zeros_and_text => "must be just zeros and text"
+      :too_many_zeros => "has too many zeros to shorten a number"
+      :repeated => "is given twice"
+      :ambiguous => "has the same text as a row that stands for another power of ten"
+    }
+
+    "row for magnitude {@magnitude} {reason}"
+  }
+}
+
+// The rows may come in any order.
+pub fn ShortForms.new(forms: [ShortForm]) -> ShortForms fails InvalidShortForm {
+  var rows = List<Row>(), powers = Map<(Text, Text), u16>()
+  for form in forms.sorted_by(form => form.magnitude) {
+    magnitude = form.magnitude
+    if rows.last() is some(last) and last.magnitude >= magnitude {
+      fail InvalidShortForm { magnitude, fault: :repeated }
+    }
+
+    row = read_row(form) catch fault { fail InvalidShortForm { magnitude, fault } }
+    if powers.get_or_insert((row.prefix, row.suffix), row.power) != row.power {
+      fail InvalidShortForm { magnitude, fault: :ambiguous }
+    }
+
+    rows.push(row)
+  }
+
+  ShortForms { rows }
+}
+
+// Returns the row for a number whose first digit stands for 10^`magnitude`.
+pub fn ShortForms.row_for(self, magnitude: Int) -> read Row? {
+  @rows.last_where(row => row.magnitude <= magnitude)
+}
+
+fn read_row(form: ShortForm) -> Row fails ShortFormFault {
+  magnitude = form.magnitude
+  pattern = Pattern.parse(form.pattern) catch problem { fail :bad_pattern(problem) }
+  zeros = pattern.layout.min_integer_digits
+  if zeros == 0 or pattern.layout.max_places > 0 or not pattern.has_usual_negative() {
+    fail :not_zeros_and_text
+  }
+
+  prefix = literal_text(pattern.unsigned.prefix)
+  suffix = literal_text(pattern.unsigned.suffix)
+  if unicode.trim(prefix + suffix).is_empty() {
+    return Row { magnitude, power: 0, prefix: "", suffix: "" }
+  }
+
+  if zeros > magnitude { fail :too_many_zeros }
+  Row { magnitude, power: u16(Int(magnitude) + 1 - zeros), prefix, suffix }
+}
+
+fn literal_text(tokens: [Token]) -> Text fails ShortFormFault {
+  var text = ""
+  for token in tokens {
+    :literal(char) = token else fail :not_zeros_and_text
+    text.push_char(char)
+  }
+
+  text
+}
