@@ -4,8 +4,11 @@ fn Figure.sketch(self) -> Text {
 }
 
 fn shown(text: Str, precision: Precision) -> Text {
-  Figure(Number.parse(text), Rules { precision, rounding: :half_even, min_integer_digits: 1 })
-    .sketch()
+  Figure(
+    Number.parse(text),
+    Rules { precision, rounding: :half_even, min_integer_digits: 1 },
+    ShortForms.empty(),
+  ).sketch()
 }
 
 test shown {
@@ -30,5 +33,5 @@ test shown {
 test "the integer is padded with zeros, and is never empty" {
   (min_integer_digits, expected) = each((0, "0.5"), (1, "0.5"), (3, "000.5"))
   rules = Rules { precision: :exact, rounding: :half_even, min_integer_digits }
-  expect Figure(Number.parse(".5"), rules).sketch() == expected
+  expect Figure(Number.parse(".5"), rules, ShortForms.empty()).sketch() == expected
 }

@@ -8,6 +8,7 @@ pub type PartKind =
   | minus
   | plus
   | symbol   // a currency symbol or a percent sign
+  | compact  // the word or letter of a short form, such as K
   | literal  // anything else, such as a space or an accountant's parenthesis
 
 pub data Part { kind: PartKind, text: Text }

@@ -3,10 +3,11 @@
 part of locale
 
 const no_break_space = "\u{a0}"
+const no_short_forms = ShortForms.empty()
 
 pub fn Locale.format(self, value: Number, options: Options = Options {}) -> Formatted {
   pattern = @pattern_for(options.style)
-  figure = Figure(value, rules_for(pattern.layout, options))
+  figure = @figure_for(value, options)
   affixes = pattern.affixes(sign_of(figure, options.sign))
 
   var out = Formatted()
@@ -25,16 +26,20 @@ fn Locale.pattern_for(self, style: Style) -> read Pattern {
   }
 }
 
-fn rules_for(layout: Layout, options: Options) -> Rules {
-  Rules {
+fn Locale.figure_for(self, value: Number, options: Options) -> Figure {
+  layout = @pattern_for(options.style).layout
+  rules = Rules {
     precision: options.precision else default_precision(layout, options),
     rounding: options.rounding,
     min_integer_digits: options.min_integer_digits else layout.min_integer_digits,
     scale: if options.style is :percent { 2 } else { 0 },
   }
+
+  Figure(value, rules, if options.is_compact { @short_forms } else { no_short_forms })
 }
 
 fn default_precision(layout: Layout, options: Options) -> Precision {
+  if options.is_compact { return :whole_or_significant(2) }
   if options.style.money() is some(currency) { return :places(currency.places, currency.places) }
   :places(layout.min_places, layout.max_places)
 }
@@ -89,10 +94,30 @@ fn Locale.write_tokens(self, edit out: Formatted, tokens: [Token], style: Style)
 }
 
 fn Locale.write_figure(self, edit out: Formatted, figure: Figure, options: Options) {
+  write_short_text(edit out, figure.short_form?.prefix else "")
+  @write_digits(edit out, figure, options)
+  write_short_text(edit out, figure.short_form?.suffix else "")
+}
+
+// The spaces around a short form's word aren't part of it.
+fn write_short_text(edit out: Formatted, text: Str) {
+  (before, rest) = unicode.split_prefix_where(text, is_space)
+  (word, after) = unicode.split_suffix_where(rest, is_space)
+  out.add(:literal, before)
+  out.add(:compact, word)
+  out.add(:literal, after)
+}
+
+fn is_space(char: Char) -> Bool { unicode.category(char) is :space_separator }
+
+fn Locale.write_digits(self, edit out: Formatted, figure: Figure, options: Options) {
   separators = if options.style.money() is none { @separators } else { @money_separators }
   sizes = if options.is_grouped { @pattern_for(options.style).layout.groups } else { none }
+
+  // As in ICU, four digits of a compact number stay together, as in 1234万.
+  minimum = max(@description.min_grouping_digits, if options.is_compact { 2 } else { 1 })
   var start = 0
-  for size in grouping.split(figure.integer.size, sizes, @description.min_grouping_digits) {
+  for size in grouping.split(figure.integer.size, sizes, minimum) {
     if start > 0 { out.add(:group, separators.group) }
     out.add(:integer, @spell(figure.integer[start..start + size]))
     start += size

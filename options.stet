@@ -16,7 +16,10 @@ pub type SignDisplay = negative | always | except_zero | hidden
 
 pub data Options {
   style: Style = :plain,
-  // By default, it's the currency's number of places, or else that of the locale's pattern.
+  // Whether to use the locale's short forms, as in 1.2K or $1.2K.
+  is_compact: Bool = false,
+  // By default, a compact number has `:whole_or_significant(2)`, an amount has its currency's
+  // places, and any other number has those of the locale's pattern.
   precision: Precision? = none,
   rounding: Round = :half_even,
   sign: SignDisplay = :negative,

@@ -39,6 +39,8 @@ pub InvalidShortForm is Shown {
   }
 }
 
+pub fn ShortForms.empty() -> ShortForms { ShortForms { rows: [] } }
+
 // The rows may come in any order.
 pub fn ShortForms.new(forms: [ShortForm]) -> ShortForms fails InvalidShortForm {
   var rows = List<Row>(), powers = Map<(Text, Text), u16>()
