@@ -1,6 +1,8 @@
 // Chooses the digits to show for a value. Nothing here depends on how a locale writes them.
 
-import ./number { Digit, Number }
+part proofs/layout
+
+import ./number as numbers { Digit, Number, value_of }
 import ./precision { Precision }
 import ./short_forms { Row, ShortForms }
 
@@ -11,6 +13,26 @@ pub data Figure { is_negative: Bool, integer: List<Digit>, fraction: List<Digit>
 pub data Rules { precision: Precision, rounding: Round, min_integer_digits: Size, scale: u8 = 0 }
 
 pub fn Figure.new(value: Number, rules: Rules, forms: ShortForms) -> Figure {
+  spec power = Int(result.short_form?.power else 0)
+  spec last_place = power - rules.scale - result.fraction.size
+  spec count = value_of(result.integer + result.fraction)
+  spec wanted = rounded_once(value, rules, forms)
+
+  // The digits, read with their short form, are exactly the value after one rounding.
+  claim wanted.is_multiple_of(last_place) and result.is_negative == wanted.is_negative
+  claim wanted.units(last_place) == if result.is_negative { -count } else { count }
+  claim result.integer.size >= max(rules.min_integer_digits, 1)
+
+  // It never shows 1000K where there's an M, and nor does it show 0.9M.
+  claim every row in forms.rows {
+    (result.short_form is some(chosen) and row.magnitude <= chosen.magnitude)
+      or value_of(result.integer) < Int(10).power(row.magnitude - power)
+  }
+
+  claim if result.short_form is some(chosen) {
+    forms.rows.has(chosen) and value_of(result.integer) >= Int(10).power(chosen.magnitude - power)
+  }
+
   // The exact value's short form only says where to round.
   exact_unit = unit_of(form_for(value, rules, forms), rules)
   rounded = match rules.precision.last_place(magnitude_in(value, exact_unit)) {
@@ -24,7 +46,34 @@ pub fn Figure.new(value: Number, rules: Rules, forms: ShortForms) -> Figure {
   unit = unit_of(short_form, rules)
   min_places = rules.precision.min_places(magnitude_in(rounded, unit))
   (integer, fraction) = lay_out(rounded, unit, rules.min_integer_digits, min_places)
+  prove rounded == rounded_once(value, rules, forms)
+  prove every row in forms.rows {
+    if row.magnitude > rounded.magnitude() + rules.scale {
+      Int(10).power(rounded.magnitude() - unit + 1)
+        <= Int(10).power(row.magnitude - unit - rules.scale)
+    }
+  } by {
+    powers_grow(rounded.magnitude() - unit + 1, row.magnitude - unit - rules.scale)
+  }
+
+  proof powers_grow(
+    Int(short_form?.magnitude else 0) - unit - rules.scale,
+    rounded.magnitude() - unit,
+  )
   Figure { is_negative: rounded.is_negative, integer, fraction, short_form }
+}
+
+// What a precision means, for a value that's shown with a scale and perhaps a short form.
+spec fn rounded_once(value: Number, rules: Rules, forms: ShortForms) -> Number {
+  if value.is_zero() { return value }
+  ones = Int(forms.row_for(value.magnitude() + rules.scale)?.power else 0) - rules.scale
+  match rules.precision {
+    :places(_, most) => value.rounded(ones - most, rules.rounding)
+    :significant(_, most) => value.rounded(value.magnitude() - most + 1, rules.rounding)
+    :whole_or_significant(count) =>
+      value.rounded(min(ones, value.magnitude() - count + 1), rules.rounding)
+    :exact => value
+  }
 }
 
 pub fn Figure.is_zero(self) -> Bool {
@@ -51,6 +100,18 @@ fn lay_out(
   min_places: Int,
 ) -> (List<Digit>, List<Digit>) {
   require min_places >= 0
+  spec whole = result.0
+  spec rest = result.1
+  spec magnitude = number.magnitude() - unit
+  claim whole.size >= max(min_integer_digits, 1) and rest.size >= min_places
+  claim number.is_multiple_of(unit - rest.size)
+  claim number.units(unit - rest.size)
+    == if number.is_negative { -value_of(whole + rest) } else { value_of(whole + rest) }
+  claim if number.is_zero() or magnitude < 0 {
+    value_of(whole) == 0
+  } else {
+    Int(10).power(magnitude) <= value_of(whole) < Int(10).power(magnitude + 1)
+  }
 
   exponent = if number.is_zero() { 0 } else { number.exponent - unit }
   places = max(min_places, -exponent)
@@ -59,6 +120,13 @@ fn lay_out(
   var digits = List.filled(leading, Digit(0))
   digits.extend(number.digits)
   digits.grow_by(trailing, 0)
+  proof padding_scales(digits, leading, number.digits, trailing)
+  proof first_digit_bounds(
+    digits[..digits.size - places],
+    if number.is_zero() { digits.size } else { leading },
+  )
+  spec all = digits
   fraction = digits.split_off(digits.size - places)
+  prove digits + fraction == all
   (digits, fraction)
 }

@@ -63,6 +63,11 @@ pub fn ShortForms.new(forms: [ShortForm]) -> ShortForms fails InvalidShortForm {
 
 // Returns the row for a number whose first digit stands for 10^`magnitude`.
 pub fn ShortForms.row_for(self, magnitude: Int) -> read Row? {
+  claim if result is some(found) { @rows.has(found) and found.magnitude <= magnitude }
+  claim every row in @rows {
+    if row.magnitude <= magnitude { result is some(found) and found.magnitude >= row.magnitude }
+  }
+
   @rows.last_where(row => row.magnitude <= magnitude)
 }
 

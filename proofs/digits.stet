@@ -2,7 +2,7 @@
 
 part of number
 
-proof fn value_splits(digits: [Digit], at: Int) {
+internal proof fn value_splits(digits: [Digit], at: Int) {
   require 0 <= at <= digits.size
   claim value_of(digits)
     == value_of(digits[..at]) * Int(10).power(digits.size - at) + value_of(digits[at..])
@@ -10,11 +10,11 @@ proof fn value_splits(digits: [Digit], at: Int) {
   if at < digits.size { value_splits(digits[..digits.size - 1], at) }
 }
 
-proof fn value_is_below_power(digits: [Digit]) {
+internal proof fn value_is_below_power(digits: [Digit]) {
   claim value_of(digits) < Int(10).power(digits.size)
 }
 
-proof fn zeros_are_zero(digits: [Digit]) {
+internal proof fn zeros_are_zero(digits: [Digit]) {
   require every digit in digits { digit == 0 }
   claim value_of(digits) == 0
 }
