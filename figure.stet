@@ -76,6 +76,8 @@ spec fn rounded_once(value: Number, rules: Rules, forms: ShortForms) -> Number {
   }
 }
 
+pub fn Figure.is_shortened(self) -> Bool { @short_form is some(row) and row.power > 0 }
+
 pub fn Figure.is_zero(self) -> Bool {
   @integer.all(digit => digit == 0) and @fraction.all(digit => digit == 0)
 }

@@ -9,7 +9,9 @@ pub type PartKind =
   | plus
   | symbol   // a currency symbol or a percent sign
   | compact  // the word or letter of a short form, such as K
-  | literal  // anything else, such as a space or an accountant's parenthesis
+  | range_separator
+  | approximately  // the mark for a range whose ends round to the same number
+  | literal        // anything else, such as a space or an accountant's parenthesis
 
 pub data Part { kind: PartKind, text: Text }
 

@@ -6,14 +6,8 @@ const no_break_space = "\u{a0}"
 const no_short_forms = ShortForms.empty()
 
 pub fn Locale.format(self, value: Number, options: Options = Options {}) -> Formatted {
-  pattern = @pattern_for(options.style)
-  figure = @figure_for(value, options)
-  affixes = pattern.affixes(sign_of(figure, options.sign))
-
   var out = Formatted()
-  @write_prefix(edit out, affixes, options.style)
-  @write_figure(edit out, figure, options)
-  @write_suffix(edit out, affixes, options.style)
+  @write_number(edit out, @figure_for(value, options), options)
   out
 }
 
@@ -56,6 +50,13 @@ fn sign_of(figure: Figure, display: SignDisplay) -> Sign {
   }
 }
 
+fn Locale.write_number(self, edit out: Formatted, figure: Figure, options: Options) {
+  affixes = @pattern_for(options.style).affixes(sign_of(figure, options.sign))
+  @write_prefix(edit out, affixes, options.style)
+  @write_figure(edit out, figure, options)
+  @write_suffix(edit out, affixes, options.style)
+}
+
 fn Locale.write_prefix(self, edit out: Formatted, affixes: Affixes, style: Style) {
   @write_tokens(edit out, affixes.prefix, style)
   if affixes.prefix.last() is some(:currency) and needs_gap(currency_symbol(style).chars.last()) {
@@ -94,17 +95,17 @@ fn Locale.write_tokens(self, edit out: Formatted, tokens: [Token], style: Style)
 }
 
 fn Locale.write_figure(self, edit out: Formatted, figure: Figure, options: Options) {
-  write_short_text(edit out, figure.short_form?.prefix else "")
+  write_word(edit out, :compact, figure.short_form?.prefix else "")
   @write_digits(edit out, figure, options)
-  write_short_text(edit out, figure.short_form?.suffix else "")
+  write_word(edit out, :compact, figure.short_form?.suffix else "")
 }
 
-// The spaces around a short form's word aren't part of it.
-fn write_short_text(edit out: Formatted, text: Str) {
+// Labels a word or a mark, and leaves the spaces around it as literal text.
+fn write_word(edit out: Formatted, kind: PartKind, text: Str) {
   (before, rest) = unicode.split_prefix_where(text, is_space)
   (word, after) = unicode.split_suffix_where(rest, is_space)
   out.add(:literal, before)
-  out.add(:compact, word)
+  out.add(kind, word)
   out.add(:literal, after)
 }
 

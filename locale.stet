@@ -1,10 +1,10 @@
 // A locale's tables, as a user describes them and as they're kept once they've been checked.
 
-part formatting
+part formatting, ranges
 
 import unicode
 import ./figure { Figure, Rules }
-import ./formatted { Formatted }
+import ./formatted { Formatted, PartKind }
 import ./grouping
 import ./number { Digit, Number }
 import ./options { Options, SignDisplay, Style }
@@ -21,6 +21,8 @@ pub data Description {
   minus: Text = "-",
   plus: Text = "+",
   percent: Text = "%",
+  range_separator: Text = "–",
+  approximately: Text = "~",
   // How many digits it takes to start a second group. With 2, it's 1234 but 12,345.
   min_grouping_digits: Size = 1,
   plain_pattern: Text = "#,##0.###",
@@ -90,6 +92,8 @@ pub fn Locale.new(take description: Description) -> Locale fails InvalidLocale {
   check_mark("minus", description.minus, digits)
   check_mark("plus", description.plus, digits)
   check_mark("percent", description.percent, digits)
+  check_mark("range_separator", description.range_separator, digits)
+  check_mark("approximately", description.approximately, digits)
   if description.plus == description.minus { refuse("plus", :same_as("minus")) }
 
   separators = read_separators("", description.decimal, description.group, digits)

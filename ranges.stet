@@ -1,0 +1,62 @@
+// Writes ranges, such as 3–5 or $1.2K – $3M.
+
+part of locale
+
+// Each end is rounded by itself, and they're written in the order that they're given. If the ends
+// differ but round to the same number, that's written once, as in ~5.
+pub fn Locale.format_range(
+  self,
+  start: Number,
+  end: Number,
+  options: Options = Options {},
+) -> Formatted {
+  first = @figure_for(start, options)
+  second = @figure_for(end, options)
+
+  var out = Formatted()
+  if first == second {
+    if start != end {
+      write_word(edit out, :approximately, @description.approximately)
+    }
+
+    @write_number(edit out, first, options)
+    return out
+  }
+
+  // A sign or a short form is never shared, since -3–5 or 1–2K could be read in two ways.
+  has_sign =
+    sign_of(first, options.sign) is not :unsigned or sign_of(second, options.sign) is not :unsigned
+  has_short_form = first.is_shortened() or second.is_shortened()
+  affixes = @pattern_for(options.style).unsigned
+  if has_sign or @is_one_character(affixes, options.style) {
+    @write_number(edit out, first, options)
+    @write_range_separator(edit out, is_spaced: true)
+    @write_number(edit out, second, options)
+  } else {
+    @write_prefix(edit out, affixes, options.style)
+    @write_figure(edit out, first, options)
+    @write_range_separator(edit out, is_spaced: has_short_form)
+    @write_figure(edit out, second, options)
+    @write_suffix(edit out, affixes, options.style)
+  }
+
+  out
+}
+
+// As in ICU, one character is repeated and more are shared, so it's $3 – $5 but 3–5 €.
+fn Locale.is_one_character(self, affixes: Affixes, style: Style) -> Bool {
+  var written = Formatted()
+  @write_prefix(edit written, affixes, style)
+  @write_suffix(edit written, affixes, style)
+  written.text.char_count() == 1
+}
+
+fn Locale.write_range_separator(self, edit out: Formatted, is_spaced: Bool) {
+  separator = @description.range_separator
+  has_spaces = unicode.trim(separator).size < separator.size
+  write_word(
+    edit out,
+    :range_separator,
+    if is_spaced and not has_spaces { " {separator} " } else { separator },
+  )
+}
