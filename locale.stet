@@ -2,6 +2,7 @@
 
 part formatting, ranges
 
+import json { Json }
 import unicode
 import ./figure { Figure, Rules }
 import ./formatted { Formatted, PartKind }
@@ -35,6 +36,13 @@ pub data Description {
   currency_group: Text? = none,
   // With none, a compact number is rounded but not shortened.
   short_forms: List<ShortForm> = [],
+}
+
+pub Description is Json
+
+// An unknown field is refused, since a misspelled one would silently get its English value.
+pub fn Description.from_json(text: Str) -> Description fails json.Error {
+  json.decode_strict<Description>(text)
 }
 
 pub type Problem =

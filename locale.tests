@@ -46,3 +46,14 @@ test "a percentage or an amount has its own symbol, once, whatever its sign" {
     accounting_pattern: each("0", "¤¤0", "¤0;(0)"),
   }) fails InvalidLocale { field: "accounting_pattern", problem: :wrong_symbols }
 }
+
+test "a description can be read from JSON" {
+  text = `{"decimal": ",", "group": ".", "short_forms": [{"magnitude": 6, "pattern": "0 Mio."}]}`
+  expect Description.from_json(text) == Description {
+    decimal: ",",
+    group: ".",
+    short_forms: [ShortForm { magnitude: 6, pattern: "0 Mio." }],
+  }
+
+  expect Description.from_json(`{"decimel": ","}`) fails json.Error { .. }
+}
