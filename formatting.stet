@@ -52,24 +52,27 @@ fn sign_of(figure: Figure, display: SignDisplay) -> Sign {
 
 fn Locale.write_number(self, edit out: Formatted, figure: Figure, options: Options) {
   affixes = @pattern_for(options.style).affixes(sign_of(figure, options.sign))
-  @write_prefix(edit out, affixes, options.style)
-  @write_figure(edit out, figure, options)
-  @write_suffix(edit out, affixes, options.style)
+  is_sign_inside =
+    (figure.short_form?.is_sign_inside else false) and affixes.prefix.last() is some(:minus | :plus)
+  outer = affixes.prefix.size - if is_sign_inside { 1 } else { 0 }
+  @write_prefix(edit out, affixes.prefix[..outer], options.style)
+  @write_figure(edit out, figure, options, inner_sign: affixes.prefix[outer..])
+  @write_suffix(edit out, affixes.suffix, options.style)
 }
 
-fn Locale.write_prefix(self, edit out: Formatted, affixes: Affixes, style: Style) {
-  @write_tokens(edit out, affixes.prefix, style)
-  if affixes.prefix.last() is some(:currency) and needs_gap(currency_symbol(style).chars.last()) {
+fn Locale.write_prefix(self, edit out: Formatted, tokens: [Token], style: Style) {
+  @write_tokens(edit out, tokens, style)
+  if tokens.last() is some(:currency) and needs_gap(currency_symbol(style).chars.last()) {
     out.add(:literal, no_break_space)
   }
 }
 
-fn Locale.write_suffix(self, edit out: Formatted, affixes: Affixes, style: Style) {
-  if affixes.suffix.first() is some(:currency) and needs_gap(currency_symbol(style).chars.first()) {
+fn Locale.write_suffix(self, edit out: Formatted, tokens: [Token], style: Style) {
+  if tokens.first() is some(:currency) and needs_gap(currency_symbol(style).chars.first()) {
     out.add(:literal, no_break_space)
   }
 
-  @write_tokens(edit out, affixes.suffix, style)
+  @write_tokens(edit out, tokens, style)
 }
 
 // Whether this character of a currency's symbol has to be kept apart from the digits. It's CLDR's
@@ -94,8 +97,15 @@ fn Locale.write_tokens(self, edit out: Formatted, tokens: [Token], style: Style)
   }
 }
 
-fn Locale.write_figure(self, edit out: Formatted, figure: Figure, options: Options) {
+fn Locale.write_figure(
+  self,
+  edit out: Formatted,
+  figure: Figure,
+  options: Options,
+  inner_sign: [Token] = [],
+) {
   write_word(edit out, :compact, figure.short_form?.prefix else "")
+  @write_tokens(edit out, inner_sign, options.style)
   @write_digits(edit out, figure, options)
   write_word(edit out, :compact, figure.short_form?.suffix else "")
 }

@@ -59,7 +59,12 @@ pub fn Pattern.affixes(self, sign: Sign) -> read Affixes {
 }
 
 // Whether a negative number is just the unsigned one with a minus in front.
-pub fn Pattern.has_usual_negative(self) -> Bool { @negative == @unsigned.after(:minus) }
+pub fn Pattern.has_minus_first(self) -> Bool { @negative == @unsigned.after(:minus) }
+
+// Whether it's just the unsigned one with a minus between the prefix and the digits.
+pub fn Pattern.has_minus_before_digits(self) -> Bool {
+  @negative == Affixes { ..@unsigned, prefix: @unsigned.prefix + [Token.minus] }
+}
 
 pub fn Affixes.count(self, wanted: Token) -> Int {
   @prefix.count(token => token == wanted) + @suffix.count(token => token == wanted)

@@ -33,11 +33,11 @@ pub fn Locale.format_range(
     @write_range_separator(edit out, is_spaced: true)
     @write_number(edit out, second, options)
   } else {
-    @write_prefix(edit out, affixes, options.style)
+    @write_prefix(edit out, affixes.prefix, options.style)
     @write_figure(edit out, first, options)
     @write_range_separator(edit out, is_spaced: has_short_form)
     @write_figure(edit out, second, options)
-    @write_suffix(edit out, affixes, options.style)
+    @write_suffix(edit out, affixes.suffix, options.style)
   }
 
   out
@@ -46,8 +46,8 @@ pub fn Locale.format_range(
 // As in ICU, one character is repeated and more are shared, so it's $3 – $5 but 3–5 €.
 fn Locale.is_one_character(self, affixes: Affixes, style: Style) -> Bool {
   var written = Formatted()
-  @write_prefix(edit written, affixes, style)
-  @write_suffix(edit written, affixes, style)
+  @write_prefix(edit written, affixes.prefix, style)
+  @write_suffix(edit written, affixes.suffix, style)
   written.text.char_count() == 1
 }
 

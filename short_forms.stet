@@ -9,7 +9,14 @@ import ./pattern { InvalidPattern, Pattern, Token }
 pub data ShortForm { magnitude: u16, pattern: Text }
 
 // A row that's been read. A number is divided by 10^`power`, and written between the two texts.
-pub data Row { magnitude: u16, power: u16, prefix: Text, suffix: Text } where power <= magnitude
+// Swahili's "elfu 0;elfu -0" has its sign inside them.
+pub data Row {
+  magnitude: u16,
+  power: u16,
+  prefix: Text,
+  suffix: Text,
+  is_sign_inside: Bool = false,
+} where power <= magnitude
 
 pub type ShortForms { pub readonly rows: List<Row> }
   claim every i in 0..@rows.size {
@@ -19,6 +26,7 @@ pub type ShortForms { pub readonly rows: List<Row> }
 pub type ShortFormFault =
   | bad_pattern(InvalidPattern)
   | not_zeros_and_text
+  | misplaced_minus
   | too_many_zeros
   | repeated
   | ambiguous
@@ -30,6 +38,8 @@ pub InvalidShortForm is Shown {
     reason = match @fault {
       :bad_pattern(problem) => problem.message
       :not_zeros_and_text => "must be just zeros and text"
+      :misplaced_minus =>
+        "must have the same text when it's negative, with a minus first or just before the digits"
       :too_many_zeros => "has too many zeros to shorten a number"
       :repeated => "is given twice"
       :ambiguous => "has the same text as a row that stands for another power of ten"
@@ -75,9 +85,9 @@ fn read_row(form: ShortForm) -> Row fails ShortFormFault {
   magnitude = form.magnitude
   pattern = Pattern.parse(form.pattern) catch problem { fail :bad_pattern(problem) }
   zeros = pattern.layout.min_integer_digits
-  if zeros == 0 or pattern.layout.max_places > 0 or not pattern.has_usual_negative() {
-    fail :not_zeros_and_text
-  }
+  is_sign_inside = not pattern.has_minus_first()
+  if zeros == 0 or pattern.layout.max_places > 0 { fail :not_zeros_and_text }
+  if is_sign_inside and not pattern.has_minus_before_digits() { fail :misplaced_minus }
 
   prefix = literal_text(pattern.unsigned.prefix)
   suffix = literal_text(pattern.unsigned.suffix)
@@ -86,7 +96,7 @@ fn read_row(form: ShortForm) -> Row fails ShortFormFault {
   }
 
   if zeros > magnitude { fail :too_many_zeros }
-  Row { magnitude, power: u16(Int(magnitude) + 1 - zeros), prefix, suffix }
+  Row { magnitude, power: u16(Int(magnitude) + 1 - zeros), prefix, suffix, is_sign_inside }
 }
 
 fn literal_text(tokens: [Token]) -> Text fails ShortFormFault {

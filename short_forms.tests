@@ -25,8 +25,13 @@ test "a table that would mislead is refused" {
     ..,
   }
 
-  expect table_of([(3, each("#K", "0.0K", "¤0K", "-0K", "K0;K-0"))]) fails InvalidShortForm {
+  expect table_of([(3, each("#K", "0.0K", "¤0K", "-0K"))]) fails InvalidShortForm {
     fault: :not_zeros_and_text,
+    ..,
+  }
+
+  expect table_of([(3, each("0K;0K", "0K;0K-", "K0;k-0"))]) fails InvalidShortForm {
+    fault: :misplaced_minus,
     ..,
   }
 

@@ -72,3 +72,10 @@ test "short forms are only used when they're asked for, and if there are any" {
   expect formatted("12345.6", Options {}, english).text == "12,345.6"
   expect formatted("12345.6", compact).text == "12,346"
 }
+
+test "a short form can put the sign next to the digits" {
+  swahili = with_forms([(3, "elfu 0;elfu -0"), (6, "0M")])
+  expect formatted("-5200", compact, swahili).text == "elfu -5.2"
+  expect formatted("5200", Options { ..compact, sign: :always }, swahili).text == "elfu +5.2"
+  expect formatted("-999999", compact, swahili).text == "-1M"
+}
