@@ -91,8 +91,8 @@ pub type Locale {
 }
   claim @digits.size == 10
 
-// Checks all of a description, so that formatting can't fail. It refuses one that would make two
-// different numbers look the same.
+// Checks all of a description, so that formatting can't fail. It refuses digits, separators and
+// signs that a reader couldn't tell apart.
 pub fn Locale.new(take description: Description) -> Locale fails InvalidLocale {
   digits = description.digits.char_list()
   if digits.size != 10 or Set.of(digits).size != 10 { refuse("digits", :not_ten_digits) }
@@ -113,10 +113,15 @@ pub fn Locale.new(take description: Description) -> Locale fails InvalidLocale {
     digits,
     separators,
     money_separators: read_separators("currency_", money_decimal, money_group, digits),
-    plain: read_pattern("plain_pattern", description.plain_pattern, none),
-    percent: read_pattern("percent_pattern", description.percent_pattern, :percent),
-    currency: read_pattern("currency_pattern", description.currency_pattern, :currency),
-    accounting: read_pattern("accounting_pattern", accounting_pattern, :currency),
+    plain: read_pattern(description, "plain_pattern", description.plain_pattern, none),
+    percent: read_pattern(description, "percent_pattern", description.percent_pattern, :percent),
+    currency: read_pattern(
+      description,
+      "currency_pattern",
+      description.currency_pattern,
+      :currency,
+    ),
+    accounting: read_pattern(description, "accounting_pattern", accounting_pattern, :currency),
     short_forms: ShortForms(description.short_forms) catch problem {
       refuse("short_forms", :bad_short_form(problem))
     },
@@ -144,7 +149,8 @@ fn read_separators(field_prefix: Str, decimal: Str, group: Str, digits: [Char]) 
 }
 
 // `symbol` is the one that the pattern has to have, with each sign.
-fn read_pattern(field: Str, text: Str, symbol: Token?) -> Pattern fails InvalidLocale {
+fn read_pattern(description: Description, field: Str, text: Str, symbol: Token?) -> Pattern
+    fails InvalidLocale {
   pattern = Pattern.parse(text) catch problem { refuse(field, :bad_pattern(problem)) }
   for affixes in [pattern.unsigned, pattern.negative] {
     for token in [Token.percent, Token.currency] {
@@ -154,9 +160,28 @@ fn read_pattern(field: Str, text: Str, symbol: Token?) -> Pattern fails InvalidL
     }
   }
 
-  if pattern.negative == pattern.unsigned or pattern.negative == pattern.positive {
+  negative = visible_text(pattern.negative, description)
+  if [pattern.unsigned, pattern.positive].any(
+    other => visible_text(other, description) == negative
+  ) {
     refuse(field, :no_sign)
   }
 
   pattern
+}
+
+// What a reader would see around the digits, with # in their place.
+fn visible_text(affixes: Affixes, description: Description) -> Text {
+  pieces = (affixes.prefix + [Token.literal('#')] + affixes.suffix).map(token => match token {
+    :literal(char) => "{char}"
+    :minus => description.minus
+    :plus => description.plus
+    :percent => description.percent
+    :currency => "¤"
+  })
+
+  Text.from_chars(
+    pieces.join("").chars
+      .filter(char => not is_space(char) and not unicode.is_default_ignorable(char))
+  )
 }

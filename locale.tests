@@ -24,7 +24,13 @@ test "there have to be ten different digits" {
 }
 
 test "a pattern can't lose the sign" {
-  expect Locale(Description { plain_pattern: each("0;0", "0;+0", "-0;-0") }) fails InvalidLocale {
+  expect Locale(Description {
+    plain_pattern: each("0;0", "0;+0", "-0;-0", "'-'0;-0", "0;'+'0", "0;0 "),
+  }) fails InvalidLocale { field: "plain_pattern", problem: :no_sign }
+}
+
+test "a minus has to be visible" {
+  expect Locale(Description { minus: each(" ", "\u{200e}") }) fails InvalidLocale {
     field: "plain_pattern",
     problem: :no_sign,
   }
