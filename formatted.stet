@@ -27,6 +27,10 @@ internal fn Formatted.new() -> Formatted { Formatted { text: "", parts: [] } }
 
 // Appends a part, unless it's empty. Literal text that follows other literal text joins its part.
 internal fn Formatted.add(edit self, kind: PartKind, take text: Text) {
+  claim @digit_text()
+    == (old self).digit_text()
+      + if kind is :integer | :decimal | :fraction { old text.bytes } else { [] }
+
   if text.is_empty() { return }
   @text.add(text)
   if kind is :literal and edit @parts.last() is some(last) and last.kind is :literal {
@@ -34,4 +38,13 @@ internal fn Formatted.add(edit self, kind: PartKind, take text: Text) {
   } else {
     @parts.push(Part { kind, text })
   }
+}
+
+// The digits and the decimal separator, in order, without anything else.
+internal spec fn Formatted.digit_text(self) -> [u8] {
+  @parts.flat_map(part => if part.kind is :integer | :decimal | :fraction {
+    part.text.bytes
+  } else {
+    []
+  })
 }

@@ -6,6 +6,9 @@ const no_break_space = "\u{a0}"
 const no_short_forms = ShortForms.empty()
 
 pub fn Locale.format(self, value: Number, options: Options = Options {}) -> Formatted {
+  // No digit is lost, added or moved across the decimal separator.
+  claim result.digit_text() == @digit_text(@figure_for(value, options), options.style)
+
   var out = Formatted()
   @write_number(edit out, @figure_for(value, options), options)
   out
@@ -86,6 +89,8 @@ fn currency_symbol(style: Style) -> Str {
 }
 
 fn Locale.write_tokens(self, edit out: Formatted, tokens: [Token], style: Style) {
+  claim out.digit_text() == (old out).digit_text()
+
   for token in tokens {
     match token {
       :literal(char) => out.add(:literal, "{char}")
@@ -112,6 +117,9 @@ fn Locale.write_figure(
 
 // Labels a word or a mark, and leaves the spaces around it as literal text.
 fn write_word(edit out: Formatted, kind: PartKind, text: Str) {
+  require kind is not :integer | :decimal | :fraction
+  claim out.digit_text() == (old out).digit_text()
+
   (before, rest) = unicode.split_prefix_where(text, is_space)
   (word, after) = unicode.split_suffix_where(rest, is_space)
   out.add(:literal, before)
@@ -122,13 +130,19 @@ fn write_word(edit out: Formatted, kind: PartKind, text: Str) {
 fn is_space(char: Char) -> Bool { unicode.category(char) is :space_separator }
 
 fn Locale.write_digits(self, edit out: Formatted, figure: Figure, options: Options) {
+  claim out.digit_text() == (old out).digit_text() + @digit_text(figure, options.style)
+
   separators = if options.style.money() is none { @separators } else { @money_separators }
   sizes = if options.is_grouped { @pattern_for(options.style).layout.groups } else { none }
 
   // As in ICU, four digits of a compact number stay together, as in 1234万.
   minimum = max(@description.min_grouping_digits, if options.is_compact { 2 } else { 1 })
   var start = 0
-  for size in grouping.split(figure.integer.size, sizes, minimum) {
+  groups = grouping.split(figure.integer.size, sizes, minimum)
+  for at, size in groups {
+    invariant start == groups[..at].sum() and start <= figure.integer.size
+    invariant out.digit_text() == (old out).digit_text() + @spelled(figure.integer[..start])
+
     if start > 0 { out.add(:group, separators.group) }
     out.add(:integer, @spell(figure.integer[start..start + size]))
     start += size
@@ -140,7 +154,20 @@ fn Locale.write_digits(self, edit out: Formatted, figure: Figure, options: Optio
 }
 
 fn Locale.spell(self, digits: [Digit]) -> Text {
+  claim result.bytes == @spelled(digits)
+
   var text = ""
   for digit in digits { text.push_char(@digits[digit]) }
   text
+}
+
+spec fn Locale.spelled(self, digits: [Digit]) -> [u8] {
+  digits.flat_map(digit => "{@digits[digit]}".bytes)
+}
+
+// A figure in this locale's digits, with no groups, sign or symbol.
+spec fn Locale.digit_text(self, figure: Figure, style: Style) -> [u8] {
+  if figure.fraction.size == 0 { return @spelled(figure.integer) }
+  separators = if style is :currency(_) | :accounting(_) { @money_separators } else { @separators }
+  @spelled(figure.integer) + separators.decimal.bytes + @spelled(figure.fraction)
 }
