@@ -62,16 +62,16 @@ pub fn Number.magnitude(self) -> Int {
 }
 
 // The number as a count of 10^`place`. It's exact if the number is a multiple of that.
-pub spec fn Number.units(self, place: Int) -> Int {
+internal spec fn Number.units(self, place: Int) -> Int {
   count = value_of(@digits) * Int(10).power(@exponent - place)
   if @is_negative { -count } else { count }
 }
 
-pub spec fn Number.is_multiple_of(self, place: Int) -> Bool {
+internal spec fn Number.is_multiple_of(self, place: Int) -> Bool {
   @digits.size == 0 or @exponent >= place
 }
 
-pub spec fn value_of(digits: [Digit]) -> Int {
+internal spec fn value_of(digits: [Digit]) -> Int {
   claim result >= 0
 
   last = digits.last() else return 0

@@ -24,7 +24,7 @@ table rounds_away_from_zero(
 }
 
 // Rounds to a multiple of 10^`place`, so a place of -2 keeps hundredths.
-pub fn Number.rounded(self, place: Int, mode: Round) -> Number {
+internal fn Number.rounded(self, place: Int, mode: Round) -> Number {
   // The exact value and the result, both counted in the place of the exact value's last digit.
   spec exact = @units(@exponent)
   spec step = Int(10).power(place - @exponent)
@@ -57,7 +57,7 @@ pub fn Number.rounded(self, place: Int, mode: Round) -> Number {
 }
 
 // What each mode means, in terms of the whole numbers on either side of `count` / `step`.
-pub spec fn rounded_quotient(count: Int, step: Int, mode: Round) -> Int {
+internal spec fn rounded_quotient(count: Int, step: Int, mode: Round) -> Int {
   if step <= 1 { return count }
   below = count.floor_div(step)
   above = below + 1
