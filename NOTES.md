@@ -3,6 +3,8 @@
 ## Open questions about the spec
 - **Does a value that rounds to zero keep its minus sign?** Here it doesn't, so -0.001 dollars is $0.00, and never ($0.00). ICU and JavaScript keep the sign by default.
 - **Which way do ties go by default?** To the even digit, as in ICU. JavaScript rounds them away from zero, which is `:half_up` here.
+- **Do short forms need plurals?** Here each has one wording. That rules out long forms such as "2 Millionen", and Arabic's separate word for 3 to 10 thousand.
+- **May a number's exponent have a limit?** The spec gives none. `Number.parse` has one that the caller can raise, because "1e9999999999" would otherwise ask for 10 GB.
 
 ## Rules that must always hold
 1. The number that I see is my exact value, rounded once, in the way that I asked for.
@@ -11,3 +13,18 @@
 4. A locale changes how my number looks, and never which number it is. No digit is lost, added or moved.
 5. A debt never looks like a credit, unless I asked to hide the sign.
 6. A locale description or a number that can't be read is refused with a reason, and never guessed at.
+
+## Other rules
+- A value's trailing zeros aren't kept: 1.50 is 1.5, and the precision decides how many places are shown.
+- There's always a digit before the decimal separator.
+- The table decides where a short form starts. Spanish has 1000 M, since its next row starts at 10^10, and English goes on to 1000T, since T is its last.
+- Four digits of a compact number aren't grouped, so it's 1000T but 10,000T.
+- A compact amount is the short form inside the currency pattern.
+- A currency's symbol gets a no-break space where a letter or a punctuation mark would touch the number, as in CHF 5.00.
+- A plus sign goes where the pattern's minus does, or first if it has none.
+- A range's ends are rounded separately, and written in the order given, even if the first is larger.
+- If a range's ends round to the same number, it's written once. The locale's `approximately` mark comes before it, unless the ends were exactly equal.
+- Each end of a range keeps its own sign and short form. If neither has a sign, the symbol and its spaces are written once, unless they're a single character: 3–5 € but $3 – $5. The separator gets spaces if either end has its own sign, symbol or short form.
+- A description is refused if it hasn't ten different digits, a mark is empty or has a digit in it, its decimal and group separators or its plus and minus are the same, a pattern lacks its symbol or has the wrong one, or a negative number would look like a positive one.
+- A table of short forms may be in any order. It's refused if a magnitude is repeated, or one wording stands for two powers of ten. A row with no wording, such as "0", writes numbers in full.
+- A description in JSON is refused if it has an unknown field.
