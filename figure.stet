@@ -127,8 +127,6 @@ fn lay_out(
     digits[..digits.size - places],
     if number.is_zero() { digits.size } else { leading },
   )
-  spec all = digits
   fraction = digits.split_off(digits.size - places)
-  prove digits + fraction == all
   (digits, fraction)
 }

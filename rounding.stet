@@ -104,10 +104,8 @@ fn plus_one(is_negative: Bool, digits: [Digit], place: Int) -> Number {
   claim result.units(place)
     == if is_negative { -value_of(digits) - 1 } else { value_of(digits) + 1 }
 
-  at = digits.find_last_where(digit => digit != 9) else {
-    proof nines_fall_one_short(digits)
-    return Number { is_negative, digits: [1], exponent: place + digits.size }
-  }
+  at = digits.find_last_where(digit => digit != 9)
+    else return Number { is_negative, digits: [1], exponent: place + digits.size }
 
   proof value_splits(digits, at + 1)
   proof nines_fall_one_short(digits[at + 1..])

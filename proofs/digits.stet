@@ -35,7 +35,6 @@ proof fn dropping_divides(digits: [Digit], dropped: Int) {
 
   value_splits(digits, at)
   value_is_below_power(digits[at..])
-  power_grows_with_exponent(10, digits.size - at, dropped)
 }
 
 // Compares `digits` with half of 10^`width`.
@@ -53,11 +52,5 @@ proof fn first_digit_decides(digits: [Digit], width: Int) {
   }
 
   value_is_below_power(digits)
-  if digits.size < width {
-    power_grows_with_exponent(10, digits.size, width - 1)
-  } else {
-    value_splits(digits, 1)
-    value_is_below_power(digits[1..])
-    prove value_of(digits[..1]) == digits[0]
-  }
+  if digits.size == width { value_splits(digits, 1) }
 }

@@ -12,7 +12,6 @@ proof fn padding_scales(padded: [Digit], leading: Int, digits: [Digit], trailing
   numbers.value_splits(padded, end)
   numbers.zeros_are_zero(padded[end..])
   numbers.value_splits(padded[..end], leading)
-  numbers.zeros_are_zero(padded[..leading])
 }
 
 // The first digit that isn't zero is at `first`, which may be past the end.
@@ -24,18 +23,8 @@ proof fn first_digit_bounds(digits: [Digit], first: Int) {
   } else {
     Int(10).power(digits.size - first - 1) <= value_of(digits) < Int(10).power(digits.size - first)
   }
-
-  numbers.zeros_are_zero(digits[..min(first, digits.size)])
-  if first < digits.size {
-    numbers.value_splits(digits, first)
-    numbers.value_is_below_power(digits[first..])
-    numbers.value_splits(digits[first..], 1)
-    prove value_of(digits[first..][..1]) == digits[first]
-  }
 }
 
 proof fn powers_grow(low: Int, high: Int) {
   claim if low <= high { Int(10).power(low) <= Int(10).power(high) }
-
-  if 0 <= low <= high { power_grows_with_exponent(10, low, high) }
 }
