@@ -1,7 +1,7 @@
 // Compares the package with a plain model that uses whole-number arithmetic, and none of its code.
 
 import numberformat {
-  Currency, Description, Locale, Number, Options, Precision, ShortForm, SignDisplay, Style,
+  Currency, Description, Locale, Number, Options, Part, Precision, ShortForm, SignDisplay, Style,
 }
 import random
 
@@ -21,7 +21,7 @@ const bands: List<Band> = [
 // The same table, with uneven groups.
 const description = Description {
   plain_pattern: "#,##,##0.###",
-  percent_pattern: "#,##,##0%",
+  percent_pattern: "#,##,##0.#%",
   currency_pattern: "¤#,##,##0.00",
   accounting_pattern: "¤#,##,##0.00;(¤#,##,##0.00)",
   short_forms: [
@@ -31,18 +31,34 @@ const description = Description {
   ],
 }
 
-fn model(millionths: Int, precision: Precision, options: Options) -> Text {
+// A rounded value in millionths, and the band that it's shown in.
+data Rounded { amount: Int, band: Band }
+
+fn model(millionths: Int, options: Options) -> List<Part> {
+  write_number(round(millionths, options), options)
+}
+
+fn precision_of(options: Options) -> Precision {
+  if options.precision is some(precision) { return precision }
+  if options.is_compact { return :whole_or_significant(2) }
+  match options.style {
+    :plain => :places(0, 3)
+    :percent => :places(0, 1)
+    :currency(currency) | :accounting(currency) => :places(currency.places, currency.places)
+  }
+}
+
+fn round(millionths: Int, options: Options) -> Rounded {
   exact = if options.style is :percent { millionths * 100 } else { millionths }
 
   // Try each band on the exact value, and keep the first one that the result doesn't outgrow.
   for at, band in bands {
-    rounded = round_in(exact, band.divisor * one, precision, options.rounding)
-    if options.is_compact and bands.get(at + 1) is some(next) and rounded.abs() >= next.from * one {
+    amount = round_in(exact, band.divisor * one, precision_of(options), options.rounding)
+    if options.is_compact and bands.get(at + 1) is some(next) and amount.abs() >= next.from * one {
       continue
     }
 
-    digits = write_digits(rounded.abs(), band.divisor * one, precision, options)
-    return with_sign(rounded, digits + band.label, options)
+    return Rounded { amount, band }
   }
 
   panic("the last band takes any number")
@@ -60,10 +76,13 @@ fn round_in(exact: Int, unit: Int, precision: Precision, mode: Round) -> Int {
   (exact.mul_div(1, step, mode) else panic("the quotient is smaller")) * step
 }
 
-fn write_digits(amount: Int, unit: Int, precision: Precision, options: Options) -> Text {
+// Writes the digits, their separators and the band's label.
+fn write_digits(rounded: Rounded, options: Options) -> List<Part> {
+  amount = rounded.amount.abs()
+  unit = rounded.band.divisor * one
   whole = amount / unit
   var fraction: Text = "{unit + amount % unit}"[1..].trim_end_chars("0")
-  match precision {
+  match precision_of(options) {
     :places(least, _) => fraction = fraction.pad_end(least, '0')
     :significant(least, _) => while significant_digits(whole, fraction) < least {
       fraction.push('0')
@@ -80,7 +99,22 @@ fn write_digits(amount: Int, unit: Int, precision: Precision, options: Options) 
     }
   }
 
-  if fraction.is_empty() { text } else { "{text}.{fraction}" }
+  var parts = List<Part>()
+  for run in text.split(',') {
+    if not parts.is_empty() { parts.push(Part { kind: :group, text: "," }) }
+    parts.push(Part { kind: :integer, text: run })
+  }
+
+  if not fraction.is_empty() {
+    parts.push(Part { kind: :decimal, text: "." })
+    parts.push(Part { kind: :fraction, text: fraction })
+  }
+
+  if rounded.band.divisor > 1 {
+    parts.push(Part { kind: :compact, text: rounded.band.label })
+  }
+
+  parts
 }
 
 fn significant_digits(whole: Int, fraction: Str) -> Int {
@@ -89,24 +123,36 @@ fn significant_digits(whole: Int, fraction: Str) -> Int {
   if rest.is_empty() { all.size } else { rest.size }
 }
 
-fn with_sign(rounded: Int, digits: Str, options: Options) -> Text {
-  unsigned = match options.style {
-    :plain => "{digits}"
-    :percent => "{digits}%"
-    else => "${digits}"
-  }
-
-  if options.sign is :hidden { return unsigned }
-  if rounded < 0 {
-    return if options.style is :accounting(_) { "({unsigned})" } else { "-{unsigned}" }
-  }
-
-  if options.sign is :always or (options.sign is :except_zero and rounded > 0) {
-    "+{unsigned}"
-  } else {
-    unsigned
+fn write_number(rounded: Rounded, options: Options) -> List<Part> {
+  unsigned = with_symbol(write_digits(rounded, options), options.style)
+  match sign_of(rounded.amount, options.sign) {
+    :minus if options.style is :accounting(_) => [literal("(")] + unsigned + [literal(")")]
+    :minus => [Part { kind: :minus, text: "-" }] + unsigned
+    :plus => [Part { kind: :plus, text: "+" }] + unsigned
+    :blank => unsigned
   }
 }
+
+type Sign = minus | plus | blank
+
+fn sign_of(amount: Int, display: SignDisplay) -> Sign {
+  if display is :hidden { return :blank }
+  if amount < 0 { return :minus }
+  if display is :always or (display is :except_zero and amount > 0) { :plus } else { :blank }
+}
+
+fn with_symbol(digits: List<Part>, style: Style) -> List<Part> {
+  match style {
+    :plain => digits
+    :percent => digits + [Part { kind: :symbol, text: "%" }]
+    :currency(currency) | :accounting(currency) => {
+      gap: List<Part> = if currency.symbol == "CHF" { [literal("\u{a0}")] } else { [] }
+      [Part { kind: :symbol, text: currency.symbol }] + gap + digits
+    }
+  }
+}
+
+fn literal(text: Str) -> Part { Part { kind: :literal, text } }
 
 // Mostly runs of nines and zeros with a four or a five, since those make carries and ties.
 fn some_millionths(edit rng: random.Rng) -> Int {
@@ -130,25 +176,31 @@ fn some_precision(edit rng: random.Rng) -> Precision {
   }
 }
 
-test "it agrees with the model" (seed: u64) {
-  locale = Locale(description)
-  dollar = Currency { symbol: "$" }
-  styles: List<Style> = [:plain, :percent, :currency(dollar), :accounting(dollar)]
-  var rng = random.new(seed)
-  for _ in 0..200 {
-    millionths = some_millionths(edit rng)
-    precision = some_precision(edit rng)
-    options = Options {
-      style: styles[rng.below(styles.size)],
-      is_compact: rng.below(2) == 0,
-      precision,
-      rounding: Round.all[rng.below(Round.all.size)],
-      sign: SignDisplay.all[rng.below(SignDisplay.all.size)],
-      is_grouped: rng.below(4) > 0,
-      min_integer_digits: if rng.below(4) == 0 { rng.below(7) } else { none },
-    }
+fn some_options(edit rng: random.Rng) -> Options {
+  currency = Currency { symbol: ["$", "US$", "CHF"][rng.below(3)], places: rng.below(4) }
+  styles: List<Style> = [:plain, :percent, :currency(currency), :accounting(currency)]
+  Options {
+    style: styles[rng.below(styles.size)],
+    is_compact: rng.below(2) == 0,
+    precision: if rng.below(5) > 0 { some_precision(edit rng) } else { none },
+    rounding: Round.all[rng.below(Round.all.size)],
+    sign: SignDisplay.all[rng.below(SignDisplay.all.size)],
+    is_grouped: rng.below(4) > 0,
+    min_integer_digits: if rng.below(4) == 0 { rng.below(7) } else { none },
+  }
+}
 
-    expect locale.format(Number.parse("{millionths}e-6"), options).text
-      == model(millionths, precision, options)
+fn number_of(millionths: Int) -> Number { Number.parse("{millionths}e-6") }
+
+test "a number's text and labels agree with the model" (seed: u64) {
+  locale = Locale(description)
+  var rng = random.new(seed)
+  for _ in 0..250 {
+    millionths = some_millionths(edit rng)
+    options = some_options(edit rng)
+    result = locale.format(number_of(millionths), options)
+    expected = model(millionths, options)
+    expect result.parts == expected
+    expect result.text == expected.map(part => part.text).join("")
   }
 }
