@@ -38,6 +38,43 @@ fn model(millionths: Int, options: Options) -> List<Part> {
   write_number(round(millionths, options), options)
 }
 
+// Follows the rules for ranges in NOTES.md.
+fn range_model(start: Int, end: Int, options: Options) -> List<Part> {
+  first = round(start, options)
+  second = round(end, options)
+  if first.amount == second.amount {
+    mark: List<Part> = if start == end { [] } else { [Part { kind: :approximately, text: "~" }] }
+    return mark + write_number(first, options)
+  }
+
+  dash: List<Part> = [Part { kind: :range_separator, text: "–" }]
+  spaced_dash = [literal(" ")] + dash + [literal(" ")]
+  has_sign = [first, second].any(side => sign_of(side.amount, options.sign) is not :blank)
+  symbol_size = with_symbol([], options.style).sum(part => part.text.char_count())
+  if has_sign or symbol_size == 1 {
+    return with_literals_joined(
+      write_number(first, options) + spaced_dash + write_number(second, options)
+    )
+  }
+
+  separator = if first.band.divisor > 1 or second.band.divisor > 1 { spaced_dash } else { dash }
+  digits = write_digits(first, options) + separator + write_digits(second, options)
+  with_symbol(digits, options.style)
+}
+
+fn with_literals_joined(parts: [Part]) -> List<Part> {
+  var joined = List<Part>()
+  for part in parts {
+    if part.kind is :literal and edit joined.last() is some(last) and last.kind is :literal {
+      last.text.add(part.text)
+    } else {
+      joined.push(part)
+    }
+  }
+
+  joined
+}
+
 fn precision_of(options: Options) -> Precision {
   if options.precision is some(precision) { return precision }
   if options.is_compact { return :whole_or_significant(2) }
@@ -165,6 +202,17 @@ fn some_millionths(edit rng: random.Rng) -> Int {
   if rng.below(2) == 0 { value } else { -value }
 }
 
+// Two values that are drawn apart would seldom be nearly the same, or differ in just one way.
+fn some_other_end(edit rng: random.Rng, start: Int) -> Int {
+  match rng.below(6) {
+    0 => start
+    1 => -start
+    2 => start / 1000
+    3 => start + (rng.below(19) - 9) * 10.pow(rng.below(12))
+    else => some_millionths(edit rng)
+  }
+}
+
 fn some_precision(edit rng: random.Rng) -> Precision {
   least = rng.below(4)
   most = least + rng.below(3)
@@ -200,6 +248,20 @@ test "a number's text and labels agree with the model" (seed: u64) {
     options = some_options(edit rng)
     result = locale.format(number_of(millionths), options)
     expected = model(millionths, options)
+    expect result.parts == expected
+    expect result.text == expected.map(part => part.text).join("")
+  }
+}
+
+test "a range's text and labels agree with the model" (seed: u64) {
+  locale = Locale(description)
+  var rng = random.new(seed)
+  for _ in 0..250 {
+    start = some_millionths(edit rng)
+    end = some_other_end(edit rng, start)
+    options = some_options(edit rng)
+    result = locale.format_range(number_of(start), number_of(end), options)
+    expected = range_model(start, end, options)
     expect result.parts == expected
     expect result.text == expected.map(part => part.text).join("")
   }

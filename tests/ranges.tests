@@ -43,6 +43,7 @@ test "each end keeps its own short form" {
   expect range("1000", "2000", compact) == "1K – 2K"
   expect range("1000", "999999", compact) == "1K – 1M"
   expect range("900", "1200", compact) == "900 – 1.2K"
+  expect range("1200", "900", compact) == "1.2K – 900"
   expect range("800", "900", compact) == "800–900"
 }
 
@@ -52,6 +53,19 @@ test "ends that look the same are written once, and marked if they weren't equal
   expect range("999600", "1000400", Options { is_compact: true }) == "~1M"
   expect labeled(between("4.9", "5.1", Options { style: :currency(dollar) }))
     == "approximately[~] symbol[$] integer[5]"
+}
+
+test "ends that differ in just one way are both written" {
+  expect range("1.2", "1.8", Options {}) == "1.2–1.8"
+  expect range("-5", "5", Options {}) == "-5 – 5"
+  expect range("-5", "5", Options { sign: :hidden }) == "5–5"
+  expect range("5000", "5000000", Options { is_compact: true }) == "5K – 5M"
+}
+
+test "both ends are rounded in the mode that was asked for" {
+  whole = Options { precision: :places(0, 0) }
+  expect range("2.5", "4.5", Options { ..whole, rounding: :half_up }) == "3–5"
+  expect range("2.9", "4.9", Options { ..whole, rounding: :down }) == "2–4"
 }
 
 test "a symbol with a space is shared" {
