@@ -4,6 +4,7 @@ part formatting, ranges
 
 import json { Json }
 import unicode
+import ./appearance { disturbs_digits, is_direction_mark, reads_as_digit }
 import ./figure { Figure, Rules }
 import ./formatted { Formatted, PartKind }
 import ./grouping
@@ -11,7 +12,7 @@ import ./number { Digit, Number }
 import ./options { Options, SignDisplay, Style }
 import ./pattern { Affixes, InvalidPattern, Layout, Pattern, Sign, Token }
 import ./precision { Precision }
-import ./short_forms { InvalidShortForm, ShortForm, ShortForms }
+import ./short_forms { InvalidShortForm, ShortForm, ShortFormFault, ShortForms }
 
 // Digits, marks and patterns that are left out are those of English. Patterns are written as in
 // CLDR.
@@ -49,6 +50,7 @@ pub type Problem =
   | not_ten_digits
   | empty
   | has_digit
+  | disturbs_digits
   | same_as(Text)
   | bad_pattern(InvalidPattern)
   | wrong_symbols
@@ -64,6 +66,7 @@ pub InvalidLocale is Shown {
       :not_ten_digits => "must be ten different characters, from zero to nine"
       :empty => "can't be empty"
       :has_digit => "can't have a digit in it"
+      :disturbs_digits => "can't have a character that could move or erase digits"
       :same_as(other) => "must differ from {other}"
       :bad_pattern(problem) => "{problem.message}"
       :wrong_symbols =>
@@ -94,9 +97,7 @@ pub type Locale {
 // Checks all of a description, so that formatting can't fail. It refuses digits, separators and
 // signs that a reader couldn't tell apart.
 pub fn Locale.new(take description: Description) -> Locale fails InvalidLocale {
-  digits = description.digits.char_list()
-  if digits.size != 10 or Set.of(digits).size != 10 { refuse("digits", :not_ten_digits) }
-
+  digits = read_digits(description.digits)
   check_mark("minus", description.minus, digits)
   check_mark("plus", description.plus, digits)
   check_mark("percent", description.percent, digits)
@@ -113,18 +114,29 @@ pub fn Locale.new(take description: Description) -> Locale fails InvalidLocale {
     digits,
     separators,
     money_separators: read_separators("currency_", money_decimal, money_group, digits),
-    plain: read_pattern(description, "plain_pattern", description.plain_pattern, none),
-    percent: read_pattern(description, "percent_pattern", description.percent_pattern, :percent),
+    plain: read_pattern(description, "plain_pattern", description.plain_pattern, none, digits),
+    percent: read_pattern(
+      description,
+      "percent_pattern",
+      description.percent_pattern,
+      :percent,
+      digits,
+    ),
     currency: read_pattern(
       description,
       "currency_pattern",
       description.currency_pattern,
       :currency,
+      digits,
     ),
-    accounting: read_pattern(description, "accounting_pattern", accounting_pattern, :currency),
-    short_forms: ShortForms(description.short_forms) catch problem {
-      refuse("short_forms", :bad_short_form(problem))
-    },
+    accounting: read_pattern(
+      description,
+      "accounting_pattern",
+      accounting_pattern,
+      :currency,
+      digits,
+    ),
+    short_forms: read_short_forms(description.short_forms, digits),
   }
 }
 
@@ -132,15 +144,43 @@ fn refuse(field: Str, take problem: Problem) -> never fails InvalidLocale {
   fail InvalidLocale { field, problem }
 }
 
+fn refuse_row(magnitude: u16, take fault: ShortFormFault) -> never fails InvalidLocale {
+  refuse("short_forms", :bad_short_form(InvalidShortForm { magnitude, fault }))
+}
+
+fn read_digits(text: Str) -> List<Char> fails InvalidLocale {
+  digits = text.char_list()
+  if digits.size != 10 or Set.of(digits).size != 10 { refuse("digits", :not_ten_digits) }
+  for at, char in digits {
+    // "1234567890" would write 5 as 6.
+    if unicode.digit_value(char) is some(value) and value != at {
+      refuse("digits", :not_ten_digits)
+    }
+  }
+
+  digits
+}
+
+// Checks a character that's written beside a number's digits.
+fn check_char(field: Str, char: Char, digits: [Char]) fails InvalidLocale {
+  if reads_as_digit(char, digits) { refuse(field, :has_digit) }
+  if disturbs_digits(char) { refuse(field, :disturbs_digits) }
+}
+
 fn check_mark(field: Str, mark: Str, digits: [Char]) fails InvalidLocale {
   if mark.is_empty() { refuse(field, :empty) }
-  if mark.chars.any(char => digits.has(char)) { refuse(field, :has_digit) }
+  for char in mark.chars { check_char(field, char, digits) }
+}
+
+fn check_separator(field: Str, mark: Str, digits: [Char]) fails InvalidLocale {
+  check_mark(field, mark, digits)
+  if mark.chars.any(is_direction_mark) { refuse(field, :disturbs_digits) }
 }
 
 fn read_separators(field_prefix: Str, decimal: Str, group: Str, digits: [Char]) -> Separators
     fails InvalidLocale {
-  check_mark("{field_prefix}decimal", decimal, digits)
-  check_mark("{field_prefix}group", group, digits)
+  check_separator("{field_prefix}decimal", decimal, digits)
+  check_separator("{field_prefix}group", group, digits)
   if group == decimal {
     refuse("{field_prefix}group", :same_as("{field_prefix}decimal"))
   }
@@ -149,10 +189,19 @@ fn read_separators(field_prefix: Str, decimal: Str, group: Str, digits: [Char]) 
 }
 
 // `symbol` is the one that the pattern has to have, with each sign.
-fn read_pattern(description: Description, field: Str, text: Str, symbol: Token?) -> Pattern
-    fails InvalidLocale {
+fn read_pattern(
+  description: Description,
+  field: Str,
+  text: Str,
+  symbol: Token?,
+  digits: [Char],
+) -> Pattern fails InvalidLocale {
   pattern = Pattern.parse(text) catch problem { refuse(field, :bad_pattern(problem)) }
   for affixes in [pattern.unsigned, pattern.negative] {
+    for token in affixes.prefix + affixes.suffix {
+      if token is :literal(char) { check_char(field, char, digits) }
+    }
+
     for token in [Token.percent, Token.currency] {
       if affixes.count(token) != if symbol == token { 1 } else { 0 } {
         refuse(field, :wrong_symbols)
@@ -168,6 +217,18 @@ fn read_pattern(description: Description, field: Str, text: Str, symbol: Token?)
   }
 
   pattern
+}
+
+fn read_short_forms(forms: [ShortForm], digits: [Char]) -> ShortForms fails InvalidLocale {
+  short_forms = ShortForms(forms) catch problem { refuse_row(problem.magnitude, problem.fault) }
+  for row in short_forms.rows {
+    for char in (row.prefix + row.suffix).chars {
+      if reads_as_digit(char, digits) { refuse_row(row.magnitude, :has_digit) }
+      if disturbs_digits(char) { refuse_row(row.magnitude, :disturbs_digits) }
+    }
+  }
+
+  short_forms
 }
 
 // What a reader would see around the digits, with # in their place.

@@ -30,6 +30,8 @@ pub type ShortFormFault =
   | too_many_zeros
   | repeated
   | ambiguous
+  | has_digit
+  | disturbs_digits
 
 pub data InvalidShortForm { magnitude: u16, fault: ShortFormFault }
 
@@ -43,6 +45,8 @@ pub InvalidShortForm is Shown {
       :too_many_zeros => "has too many zeros to shorten a number"
       :repeated => "is given twice"
       :ambiguous => "has the same text as a row that stands for another power of ten"
+      :has_digit => "can't have a digit in its text"
+      :disturbs_digits => "can't have a character that could move or erase digits"
     }
 
     "row for magnitude {@magnitude} {reason}"

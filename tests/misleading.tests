@@ -1,0 +1,69 @@
+// Descriptions that would show a reader another number, and their harmless neighbors.
+
+import numberformat { Description, Locale, ShortForm }
+
+// Returns the field that's refused, and why.
+fn verdict(description: Description) -> Text {
+  _ = Locale(description) catch e {
+    if e.problem is :bad_short_form(row) { return "{e.field} {row.magnitude} {row.fault}" }
+    return "{e.field} {e.problem}"
+  }
+
+  "accepted"
+}
+
+fn thousands(pattern: Str, base: Description = Description {}) -> Description {
+  Description { ..base, short_forms: [ShortForm { magnitude: 3, pattern }] }
+}
+
+test "a pattern can't add a digit" {
+  plain_pattern = each("#,##0'5'", "'1'0", "0;-0'0'", "0;'1'-0", "0٥")
+  expect verdict(Description { plain_pattern }) == "plain_pattern has_digit"
+  expect verdict(Description { percent_pattern: "0'0'%" }) == "percent_pattern has_digit"
+  expect verdict(Description { currency_pattern: "¤'1'0" }) == "currency_pattern has_digit"
+  expect verdict(Description { accounting_pattern: "¤0;(¤0'1')" }) == "accounting_pattern has_digit"
+  expect verdict(Description { plain_pattern: "0 m²" }) == "accepted"
+}
+
+test "a short form can't add a digit" {
+  expect verdict(thousands(each("0'000'", "'1'0K", "0K٥"))) == "short_forms 3 has_digit"
+}
+
+test "the locale's own digits count, and so do those of other scripts" {
+  chinese = Description { digits: "〇一二三四五六七八九" }
+  expect verdict(Description { ..chinese, plain_pattern: "0五" }) == "plain_pattern has_digit"
+  expect verdict(Description { ..chinese, group: each("〇", "0") }) == "group has_digit"
+  expect verdict(thousands("0一", chinese)) == "short_forms 3 has_digit"
+  expect verdict(thousands("0千", chinese)) == "accepted"
+}
+
+test "no mark can have a digit" {
+  expect verdict(Description { decimal: ".0" }) == "decimal has_digit"
+  expect verdict(Description { minus: "-1" }) == "minus has_digit"
+  expect verdict(Description { plus: "+1" }) == "plus has_digit"
+  expect verdict(Description { percent: "0/0" }) == "percent has_digit"
+  expect verdict(Description { range_separator: "2" }) == "range_separator has_digit"
+  expect verdict(Description { approximately: "~1" }) == "approximately has_digit"
+  expect verdict(Description { currency_decimal: "0" }) == "currency_decimal has_digit"
+  expect verdict(Description { currency_group: "0" }) == "currency_group has_digit"
+}
+
+test "each digit has to stand for itself" {
+  digits = each("1234567890", "9876543210", "0123456798", "١٠٢٣٤٥٦٧٨٩")
+  expect verdict(Description { digits }) == "digits not_ten_digits"
+}
+
+test "nothing can reverse, erase or break up the digits" {
+  char = each("\u{202e}", "\u{8}", "\r", "\n", "\u{2028}", "\u{2029}")
+  expect verdict(Description { plain_pattern: "{char}0" }) == "plain_pattern disturbs_digits"
+  expect verdict(Description { minus: "-{char}" }) == "minus disturbs_digits"
+  expect verdict(thousands("0K{char}")) == "short_forms 3 disturbs_digits"
+  expect verdict(Description { currency_pattern: "¤\t0" }) == "accepted"
+}
+
+test "a direction mark can come beside the digits, but not among them" {
+  mark = each("\u{200f}", "\u{61c}", "\u{202b}", "\u{2067}")
+  expect verdict(Description { group: ",{mark}" }) == "group disturbs_digits"
+  expect verdict(Description { decimal: ".{mark}" }) == "decimal disturbs_digits"
+  expect verdict(Description { minus: "{mark}-", plain_pattern: "{mark}0" }) == "accepted"
+}
