@@ -2,6 +2,32 @@
 
 import unicode
 
+// Returns what there is to see in a text, so that two texts which look alike come out equal. Spaces
+// and invisible characters are dropped, every dash becomes "-", and variants such as fullwidth
+// forms become plain ones.
+pub fn look_of(text: Str) -> Text {
+  plain: Text = if text.is_ascii() { text } else { unicode.nfkc(text) }
+  var look = ""
+  for char in plain.chars {
+    if is_visible(char) {
+      look.push_char(if is_dash(char) { '-' } else { char })
+    }
+  }
+
+  look
+}
+
+// U+2800 is the Braille pattern with no dots.
+pub fn is_visible(char: Char) -> Bool {
+  not char.is_space() and not unicode.is_default_ignorable(char) and char != '\u{2800}'
+}
+
+// Whether it could be taken for a minus. Unicode counts wavy lines as dashes, but readers don't.
+pub fn is_dash(char: Char) -> Bool {
+  char is '−' | '˗' | '➖'
+    or (unicode.category(char) is :dash_punctuation and char is not '〜' | '〰')
+}
+
 // A reader takes any script's digits as part of a number, and not only the locale's own.
 pub fn reads_as_digit(char: Char, locale_digits: [Char]) -> Bool {
   locale_digits.has(char) or unicode.is_digit(char)

@@ -4,7 +4,9 @@ part formatting, ranges
 
 import json { Json }
 import unicode
-import ./appearance { disturbs_digits, is_direction_mark, reads_as_digit }
+import ./appearance {
+  disturbs_digits, is_dash, is_direction_mark, is_visible, look_of, reads_as_digit,
+}
 import ./figure { Figure, Rules }
 import ./formatted { Formatted, PartKind }
 import ./grouping
@@ -49,6 +51,7 @@ pub fn Description.from_json(text: Str) -> Description fails json.Error {
 pub type Problem =
   | not_ten_digits
   | empty
+  | invisible
   | has_digit
   | disturbs_digits
   | same_as(Text)
@@ -65,6 +68,7 @@ pub InvalidLocale is Shown {
     reason = match @problem {
       :not_ten_digits => "must be ten different characters, from zero to nine"
       :empty => "can't be empty"
+      :invisible => "must have a character that can be seen"
       :has_digit => "can't have a digit in it"
       :disturbs_digits => "can't have a character that could move or erase digits"
       :same_as(other) => "must differ from {other}"
@@ -103,9 +107,12 @@ pub fn Locale.new(take description: Description) -> Locale fails InvalidLocale {
   check_mark("percent", description.percent, digits)
   check_mark("range_separator", description.range_separator, digits)
   check_mark("approximately", description.approximately, digits)
-  if description.plus == description.minus { refuse("plus", :same_as("minus")) }
+  check_visible("percent", description.percent)
+  check_visible("range_separator", description.range_separator)
+  check_visible("approximately", description.approximately)
+  check_differs("plus", description.plus, "minus", description.minus)
 
-  separators = read_separators("", description.decimal, description.group, digits)
+  separators = read_separators(description, "", description.decimal, description.group, digits)
   money_decimal = description.currency_decimal else description.decimal
   money_group = description.currency_group else description.group
   accounting_pattern = description.accounting_pattern else description.currency_pattern
@@ -113,7 +120,7 @@ pub fn Locale.new(take description: Description) -> Locale fails InvalidLocale {
     description,
     digits,
     separators,
-    money_separators: read_separators("currency_", money_decimal, money_group, digits),
+    money_separators: read_separators(description, "currency_", money_decimal, money_group, digits),
     plain: read_pattern(description, "plain_pattern", description.plain_pattern, none, digits),
     percent: read_pattern(
       description,
@@ -152,6 +159,8 @@ fn read_digits(text: Str) -> List<Char> fails InvalidLocale {
   digits = text.char_list()
   if digits.size != 10 or Set.of(digits).size != 10 { refuse("digits", :not_ten_digits) }
   for at, char in digits {
+    if not is_visible(char) or is_dash(char) { refuse("digits", :not_ten_digits) }
+
     // "1234567890" would write 5 as 6.
     if unicode.digit_value(char) is some(value) and value != at {
       refuse("digits", :not_ten_digits)
@@ -177,14 +186,31 @@ fn check_separator(field: Str, mark: Str, digits: [Char]) fails InvalidLocale {
   if mark.chars.any(is_direction_mark) { refuse(field, :disturbs_digits) }
 }
 
-fn read_separators(field_prefix: Str, decimal: Str, group: Str, digits: [Char]) -> Separators
-    fails InvalidLocale {
-  check_separator("{field_prefix}decimal", decimal, digits)
-  check_separator("{field_prefix}group", group, digits)
-  if group == decimal {
-    refuse("{field_prefix}group", :same_as("{field_prefix}decimal"))
-  }
+fn check_visible(field: Str, mark: Str) fails InvalidLocale {
+  if look_of(mark).is_empty() { refuse(field, :invisible) }
+}
 
+fn check_differs(field: Str, mark: Str, other_field: Str, other: Str) fails InvalidLocale {
+  if look_of(mark) == look_of(other) { refuse(field, :same_as(other_field)) }
+}
+
+// Three marks can come between digits, and a reader has to know which is which. Only the one for
+// groups may be a space, since it doesn't change the number.
+fn read_separators(
+  description: Description,
+  field_prefix: Str,
+  decimal: Str,
+  group: Str,
+  digits: [Char],
+) -> Separators fails InvalidLocale {
+  decimal_field = "{field_prefix}decimal"
+  group_field = "{field_prefix}group"
+  check_separator(decimal_field, decimal, digits)
+  check_separator(group_field, group, digits)
+  check_visible(decimal_field, decimal)
+  check_differs(group_field, group, decimal_field, decimal)
+  check_differs("range_separator", description.range_separator, decimal_field, decimal)
+  check_differs("range_separator", description.range_separator, group_field, group)
   Separators { decimal, group }
 }
 
@@ -241,8 +267,5 @@ fn visible_text(affixes: Affixes, description: Description) -> Text {
     :currency => "¤"
   })
 
-  Text.from_chars(
-    pieces.join("").chars
-      .filter(char => not is_space(char) and not unicode.is_default_ignorable(char))
-  )
+  look_of(pieces.join(""))
 }

@@ -1,6 +1,7 @@
 // A locale's table of short forms, such as K and M.
 
 import unicode
+import ./appearance { look_of }
 import ./pattern { InvalidPattern, Pattern, Token }
 
 // One row, as CLDR writes it. It's used from 10^`magnitude` until the next row, and the pattern's
@@ -30,6 +31,7 @@ pub type ShortFormFault =
   | too_many_zeros
   | repeated
   | ambiguous
+  | invisible
   | has_digit
   | disturbs_digits
 
@@ -45,6 +47,7 @@ pub InvalidShortForm is Shown {
       :too_many_zeros => "has too many zeros to shorten a number"
       :repeated => "is given twice"
       :ambiguous => "has the same text as a row that stands for another power of ten"
+      :invisible => "has text that can't be seen"
       :has_digit => "can't have a digit in its text"
       :disturbs_digits => "can't have a character that could move or erase digits"
     }
@@ -65,7 +68,7 @@ pub fn ShortForms.new(forms: [ShortForm]) -> ShortForms fails InvalidShortForm {
     }
 
     row = read_row(form) catch fault { fail InvalidShortForm { magnitude, fault } }
-    if powers.get_or_insert((row.prefix, row.suffix), row.power) != row.power {
+    if powers.get_or_insert((look_of(row.prefix), look_of(row.suffix)), row.power) != row.power {
       fail InvalidShortForm { magnitude, fault: :ambiguous }
     }
 
@@ -99,6 +102,7 @@ fn read_row(form: ShortForm) -> Row fails ShortFormFault {
     return Row { magnitude, power: 0, prefix: "", suffix: "" }
   }
 
+  if look_of(prefix + suffix).is_empty() { fail :invisible }
   if zeros > magnitude { fail :too_many_zeros }
   Row { magnitude, power: u16(Int(magnitude) + 1 - zeros), prefix, suffix, is_sign_inside }
 }

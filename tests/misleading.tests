@@ -67,3 +67,57 @@ test "a direction mark can come beside the digits, but not among them" {
   expect verdict(Description { decimal: ".{mark}" }) == "decimal disturbs_digits"
   expect verdict(Description { minus: "{mark}-", plain_pattern: "{mark}0" }) == "accepted"
 }
+
+test "a mark that changes the meaning has to be visible" {
+  blank = each(" ", "\u{a0}", "\t", "\u{200b}", "\u{3164}", "\u{2800}", " \u{2060}")
+  expect verdict(Description { decimal: blank }) == "decimal invisible"
+  expect verdict(Description { currency_decimal: blank }) == "currency_decimal invisible"
+  expect verdict(Description { percent: blank }) == "percent invisible"
+  expect verdict(Description { range_separator: blank }) == "range_separator invisible"
+  expect verdict(Description { approximately: blank }) == "approximately invisible"
+  expect verdict(Description { group: blank, plus: blank }) == "accepted"
+}
+
+test "a left-to-right mark alone isn't a separator or a short form" {
+  expect verdict(Description { decimal: "\u{200e}" }) == "decimal disturbs_digits"
+  expect verdict(thousands(each("0\u{200e}", "\u{200e} 0"))) == "short_forms 3 invisible"
+  expect verdict(thousands("0K\u{200e}")) == "accepted"
+}
+
+test "a digit can't be invisible, or look like a minus" {
+  zero = each(" ", "\u{200e}", "−")
+  expect verdict(Description { digits: "{zero}123456789" }) == "digits not_ten_digits"
+}
+
+test "marks can't differ only in ways that a reader would miss" {
+  point = each(".", ". ", ".\u{200b}", "．")
+  expect verdict(Description { group: point }) == `group same_as("decimal")`
+  expect verdict(Description { range_separator: point }) == `range_separator same_as("decimal")`
+  expect verdict(Description { plus: each("−", "–", "\u{200e}-") }) == `plus same_as("minus")`
+}
+
+test "a range can't look like one number" {
+  expect verdict(Description { range_separator: "," }) == `range_separator same_as("group")`
+  expect verdict(Description { range_separator: ":", currency_decimal: ":" })
+    == `range_separator same_as("currency_decimal")`
+  expect verdict(Description { range_separator: ":", currency_group: ":" })
+    == `range_separator same_as("currency_group")`
+  expect verdict(Description { range_separator: each("..", "…", "-", " to ") }) == "accepted"
+}
+
+fn thousands_and_millions(thousand: Str, million: Str) -> Text {
+  verdict(Description {
+    short_forms: [
+      ShortForm { magnitude: 3, pattern: thousand },
+      ShortForm { magnitude: 6, pattern: million },
+    ],
+  })
+}
+
+test thousands_and_millions {
+  "0K", "0 K"        => "short_forms 6 ambiguous"
+  "0K", "0K\u{200f}" => "short_forms 6 ambiguous"
+  "K 0", "Ｋ0"       => "short_forms 6 ambiguous"
+  "0m", "0M"         => "accepted"
+  "0K", "0000 K"     => "accepted"
+}
