@@ -1,6 +1,6 @@
 // A locale's tables, as a user describes them and as they're kept once they've been checked.
 
-part formatting, ranges
+part formatting, frames, ranges
 
 import json { Json }
 import unicode
@@ -58,6 +58,8 @@ pub type Problem =
   | bad_pattern(InvalidPattern)
   | wrong_symbols
   | no_sign
+  | looks_negative
+  | starts_fraction
   | bad_short_form(InvalidShortForm)
 
 // `field` names the field of the Description that's at fault.
@@ -76,6 +78,8 @@ pub InvalidLocale is Shown {
       :wrong_symbols =>
         "must have one ¤ if it's for money, one % if it's for percents, and no others"
       :no_sign => "must write a negative number differently from a positive one"
+      :looks_negative => "can't make a positive number look negative"
+      :starts_fraction => "can't put a decimal separator just before the digits"
       :bad_short_form(problem) => "{problem}"
     }
 
@@ -116,35 +120,20 @@ pub fn Locale.new(take description: Description) -> Locale fails InvalidLocale {
   money_decimal = description.currency_decimal else description.decimal
   money_group = description.currency_group else description.group
   accounting_pattern = description.accounting_pattern else description.currency_pattern
-  Locale {
+  locale = Locale {
     description,
     digits,
     separators,
     money_separators: read_separators(description, "currency_", money_decimal, money_group, digits),
-    plain: read_pattern(description, "plain_pattern", description.plain_pattern, none, digits),
-    percent: read_pattern(
-      description,
-      "percent_pattern",
-      description.percent_pattern,
-      :percent,
-      digits,
-    ),
-    currency: read_pattern(
-      description,
-      "currency_pattern",
-      description.currency_pattern,
-      :currency,
-      digits,
-    ),
-    accounting: read_pattern(
-      description,
-      "accounting_pattern",
-      accounting_pattern,
-      :currency,
-      digits,
-    ),
+    plain: read_pattern("plain_pattern", description.plain_pattern, none, digits),
+    percent: read_pattern("percent_pattern", description.percent_pattern, :percent, digits),
+    currency: read_pattern("currency_pattern", description.currency_pattern, :currency, digits),
+    accounting: read_pattern("accounting_pattern", accounting_pattern, :currency, digits),
     short_forms: read_short_forms(description.short_forms, digits),
   }
+
+  locale.check_frames()
+  locale
 }
 
 fn refuse(field: Str, take problem: Problem) -> never fails InvalidLocale {
@@ -215,13 +204,8 @@ fn read_separators(
 }
 
 // `symbol` is the one that the pattern has to have, with each sign.
-fn read_pattern(
-  description: Description,
-  field: Str,
-  text: Str,
-  symbol: Token?,
-  digits: [Char],
-) -> Pattern fails InvalidLocale {
+fn read_pattern(field: Str, text: Str, symbol: Token?, digits: [Char]) -> Pattern
+    fails InvalidLocale {
   pattern = Pattern.parse(text) catch problem { refuse(field, :bad_pattern(problem)) }
   for affixes in [pattern.unsigned, pattern.negative] {
     for token in affixes.prefix + affixes.suffix {
@@ -233,13 +217,6 @@ fn read_pattern(
         refuse(field, :wrong_symbols)
       }
     }
-  }
-
-  negative = visible_text(pattern.negative, description)
-  if [pattern.unsigned, pattern.positive].any(
-    other => visible_text(other, description) == negative
-  ) {
-    refuse(field, :no_sign)
   }
 
   pattern
@@ -255,17 +232,4 @@ fn read_short_forms(forms: [ShortForm], digits: [Char]) -> ShortForms fails Inva
   }
 
   short_forms
-}
-
-// What a reader would see around the digits, with # in their place.
-fn visible_text(affixes: Affixes, description: Description) -> Text {
-  pieces = (affixes.prefix + [Token.literal('#')] + affixes.suffix).map(token => match token {
-    :literal(char) => "{char}"
-    :minus => description.minus
-    :plus => description.plus
-    :percent => description.percent
-    :currency => "¤"
-  })
-
-  look_of(pieces.join(""))
 }

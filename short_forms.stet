@@ -34,6 +34,8 @@ pub type ShortFormFault =
   | invisible
   | has_digit
   | disturbs_digits
+  | looks_negative
+  | starts_fraction
 
 pub data InvalidShortForm { magnitude: u16, fault: ShortFormFault }
 
@@ -50,6 +52,8 @@ pub InvalidShortForm is Shown {
       :invisible => "has text that can't be seen"
       :has_digit => "can't have a digit in its text"
       :disturbs_digits => "can't have a character that could move or erase digits"
+      :looks_negative => "can't make a positive number look negative"
+      :starts_fraction => "can't put a decimal separator just before the digits"
     }
 
     "row for magnitude {@magnitude} {reason}"

@@ -121,3 +121,50 @@ test thousands_and_millions {
   "0m", "0M"         => "accepted"
   "0K", "0000 K"     => "accepted"
 }
+
+test "a credit can't look like a debt" {
+  plain_pattern = each("-0;0", "0-;0", "−0;(0)", "(0);-0", "'-' 0;0 CR", "0 x-;(0)", "0-x;(0)")
+  expect verdict(Description { plain_pattern }) == "plain_pattern looks_negative"
+  expect verdict(Description { currency_pattern: "¤-0;¤0" }) == "currency_pattern looks_negative"
+  expect verdict(Description { percent: "-" }) == "percent_pattern looks_negative"
+  expect verdict(Description { minus: "+", plus: "-" }) == "plus looks_negative"
+}
+
+test "a mark or a short form can't look like a minus" {
+  dash = each("-", "−", "–", "－", "⁻", "\u{200e}-", "- ", "-x", "x-", "(")
+  expect verdict(Description { approximately: dash }) == "approximately looks_negative"
+  expect verdict(thousands("'{dash}'0K")) == "short_forms 3 looks_negative"
+}
+
+test "a debt can't look like a credit" {
+  expect verdict(Description { currency_pattern: "¤0;0¤" }) == "currency_pattern no_sign"
+  expect verdict(Description { accounting_pattern: "0¤;¤0" }) == "accounting_pattern no_sign"
+  expect verdict(Description { plain_pattern: each("0;~0", "0 x;0", "0 x;x 0") })
+    == "plain_pattern no_sign"
+  expect verdict(Description { minus: "+", plus: "p" }) == "plain_pattern no_sign"
+  expect verdict(thousands("0K", Description { plain_pattern: "0;0K" })) == "plain_pattern no_sign"
+}
+
+test "unusual signs and harmless dashes are accepted" {
+  plain_pattern =
+    each("0;0-", "0;(0)", "0;▲0", "0 DR;0 CR", "+0;-0", "0+", "(net) 0", "0 e'-'mails")
+  expect verdict(thousands("0 Cr", Description { plain_pattern: "0;0 CR" })) == "accepted"
+  expect verdict(Description { plain_pattern }) == "accepted"
+  expect verdict(Description { currency_pattern: each("¤ 0'.–'", "¤ 0',-'") }) == "accepted"
+  expect verdict(Description { approximately: "〜" }) == "accepted"
+}
+
+test "a whole number can't look like a fraction" {
+  expect verdict(Description { approximately: each(".", "~.") }) == "approximately starts_fraction"
+  expect verdict(Description { plain_pattern: each("'.'0", "0;-'.'0") })
+    == "plain_pattern starts_fraction"
+  expect verdict(Description { currency_pattern: "¤:0", currency_decimal: ":" })
+    == "currency_pattern starts_fraction"
+  expect verdict(thousands("'.'0K")) == "short_forms 3 starts_fraction"
+  expect verdict(Description { approximately: "ca.", plain_pattern: "'रु.'0" }) == "accepted"
+}
+
+test "about 5 can't look like 5000" {
+  expect verdict(thousands("K 0", Description { approximately: "K" }))
+    == `approximately same_as("short_forms")`
+}

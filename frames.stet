@@ -1,0 +1,96 @@
+// Checks that what a locale writes around the digits can't give a number another sign or size.
+
+part of locale
+
+// What a reader sees before and after the digits, as `look_of` gives it. A currency's symbol is
+// left out, since it may be empty, and moving it doesn't make an amount look like a debt.
+data Frame { before: Text, after: Text = "" }
+
+// Whether it has a dash where a minus could be, or opens an accountant's parenthesis.
+fn Frame.looks_negative(self) -> Bool {
+  // "5.–" and "5,-" are ways to write a whole amount.
+  after = if @after == ".-" or @after == ",-" { "" } else { @after[..] }
+  [@before[..], after].any(side => side.starts_with("-") or side.ends_with("-"))
+    or @before.count("(") > @before.count(")")
+}
+
+// Whether 5 would look like .5. After a letter, as in "ca.5", a point ends an abbreviation.
+fn Frame.starts_fraction(self, decimal: Str) -> Bool {
+  @before.strip_suffix(decimal) is some(rest)
+    and not (rest.chars.last() is some(char) and unicode.category(char).label[0] is 'L' | 'M')
+}
+
+fn Frame.has(self, char: Char) -> Bool { @before.chars.has(char) or @after.chars.has(char) }
+
+fn Locale.check_frames(self) fails InvalidLocale {
+  approximately = Frame { before: look_of(@description.approximately) }
+  if @problem_with(approximately) is some(problem) { refuse("approximately", problem) }
+  if Frame { before: look_of(@description.plus) }.looks_negative() {
+    refuse("plus", :looks_negative)
+  }
+
+  // These can be added to a number in any style.
+  var extras: List<Frame> = [approximately]
+  for row in @short_forms.rows {
+    word = Frame { before: look_of(row.prefix), after: look_of(row.suffix) }
+    if word.looks_negative() { refuse_row(row.magnitude, :looks_negative) }
+    if @starts_fraction(word) { refuse_row(row.magnitude, :starts_fraction) }
+    if word.before == approximately.before { refuse("approximately", :same_as("short_forms")) }
+    extras.push(word)
+  }
+
+  @check_signs("plain_pattern", @plain, extras)
+  @check_signs("percent_pattern", @percent, extras)
+  @check_signs("currency_pattern", @currency, extras)
+  @check_signs("accounting_pattern", @accounting, extras)
+}
+
+fn Locale.check_signs(self, field: Str, pattern: Pattern, extras: [Frame]) fails InvalidLocale {
+  negative = @frame_of(pattern.negative)
+  credits = [@frame_of(pattern.unsigned), @frame_of(pattern.positive)]
+  if credits.has(negative) { refuse(field, :no_sign) }
+  for credit in credits {
+    if @problem_with(credit) is some(problem) { refuse(field, problem) }
+  }
+
+  if @starts_fraction(negative) { refuse(field, :starts_fraction) }
+  if negative.looks_negative() { return }
+
+  // Any other way to mark a debt, such as "5 CR" or "▲5", needs a character that no credit has.
+  has_own_mark = (negative.before + negative.after).chars.any(char => {
+    char != '+' and not credits.any(one => one.has(char)) and not extras.any(one => one.has(char))
+  })
+
+  if not has_own_mark { refuse(field, :no_sign) }
+}
+
+// Returns what's wrong with writing this around a number that isn't negative.
+fn Locale.problem_with(self, frame: Frame) -> Problem? {
+  if frame.looks_negative() { return :looks_negative }
+  if @starts_fraction(frame) { return :starts_fraction }
+  none
+}
+
+fn Locale.starts_fraction(self, frame: Frame) -> Bool {
+  frame.starts_fraction(look_of(@separators.decimal))
+    or frame.starts_fraction(look_of(@money_separators.decimal))
+}
+
+fn Locale.frame_of(self, affixes: Affixes) -> Frame {
+  Frame { before: @look_of_tokens(affixes.prefix), after: @look_of_tokens(affixes.suffix) }
+}
+
+fn Locale.look_of_tokens(self, tokens: [Token]) -> Text {
+  var text = ""
+  for token in tokens {
+    match token {
+      :literal(char) => text.push_char(char)
+      :minus => text.add(@description.minus)
+      :plus => text.add(@description.plus)
+      :percent => text.add(@description.percent)
+      :currency => {}
+    }
+  }
+
+  look_of(text)
+}
