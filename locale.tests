@@ -63,3 +63,18 @@ test "a description can be read from JSON" {
 
   expect Description.from_json(`{"decimel": ","}`) fails json.Error { .. }
 }
+
+test "JSON that would have to be guessed at is refused" {
+  text = each(
+    `{"decimal": ",", "decimal": "."}`,
+    `{"decimal": null}`,
+    `{"min_grouping_digits": -1}`,
+    `{"min_grouping_digits": 1.5}`,
+    `{"short_forms": [{"pattern": "0K"}]}`,
+    `{"short_forms": [{"magnitude": 65539, "pattern": "0K"}]}`,
+    `{"short_forms": [{"magnitude": 3, "pattern": "0K", "one": "0k"}]}`,
+    `{"decimal": ","} {"group": "."}`,
+  )
+
+  expect Description.from_json(text) fails json.Error { .. }
+}

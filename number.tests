@@ -20,6 +20,36 @@ test "text that isn't a decimal is refused" {
   expect Number.parse(text) fails :not_a_number
 }
 
+// A plain reader for short texts. It returns the number's digits as an Int, and their exponent.
+fn read_plainly(text: Str) -> (Int, Int)? {
+  (mantissa, power) = text.cut('e')
+  exponent = try (power else "0").to_int()
+  (whole, rest) = mantissa.cut('.')
+  fraction = rest else ""
+  if not fraction.bytes.all(byte => byte.is_digit()) { return none }
+  (try (whole + fraction).to_int(), exponent - fraction.size)
+}
+
+fn Number.counted(self, place: Int) -> Int {
+  var count = 0
+  for digit in @digits { count = count * 10 + digit }
+  if count > 0 { count *= 10.pow(@exponent - place) }
+  if @is_negative { -count } else { count }
+}
+
+test "every short text is read exactly, or refused" {
+  var texts: List<Text> = [""]
+  for _ in 0..6 {
+    texts = texts.flat_map(text => "07.-+e,".char_list().map(char => "{text}{char}"))
+    for text in texts {
+      match read_plainly(text) {
+        some((count, place)) => expect Number.parse(text).counted(place) == count
+        none => expect Number.parse(text) fails :not_a_number
+      }
+    }
+  }
+}
+
 test "a few bytes can't ask for a huge number, unless the caller allows it" {
   expect Number.parse("1e10000").magnitude() == 10_000
   expect Number.parse(
