@@ -27,6 +27,7 @@ internal fn Formatted.new() -> Formatted { Formatted { text: "", parts: [] } }
 
 // Appends a part, unless it's empty. Literal text that follows other literal text joins its part.
 internal fn Formatted.add(edit self, kind: PartKind, take text: Text) {
+  claim @text.bytes == old @text.bytes + old text.bytes
   claim @digit_text()
     == (old self).digit_text()
       + if kind is :integer | :decimal | :fraction { old text.bytes } else { [] }

@@ -6,6 +6,9 @@ const no_break_space = "\u{a0}"
 const no_short_forms = ShortForms.empty()
 
 pub fn Locale.format(self, value: Number, options: Options = Options {}) -> Formatted {
+  // The sign, the symbol and the short form's word that were chosen are written, and nothing else.
+  claim result.text.bytes == @number_text(@figure_for(value, options), options)
+
   // No digit is lost, added or moved across the decimal separator.
   claim result.digit_text() == @digit_text(@figure_for(value, options), options.style)
 
@@ -54,6 +57,8 @@ fn sign_of(figure: Figure, display: SignDisplay) -> Sign {
 }
 
 fn Locale.write_number(self, edit out: Formatted, figure: Figure, options: Options) {
+  claim out.text.bytes == old out.text.bytes + @number_text(figure, options)
+
   affixes = @pattern_for(options.style).affixes(sign_of(figure, options.sign))
   is_sign_inside =
     (figure.short_form?.is_sign_inside else false) and affixes.prefix.last() is some(:minus | :plus)
@@ -64,19 +69,27 @@ fn Locale.write_number(self, edit out: Formatted, figure: Figure, options: Optio
 }
 
 fn Locale.write_prefix(self, edit out: Formatted, tokens: [Token], style: Style) {
+  claim out.text.bytes == old out.text.bytes + @prefix_text(tokens, style)
+
   @write_tokens(edit out, tokens, style)
-  if tokens.last() is some(:currency) and needs_gap(currency_symbol(style).chars.last()) {
+  if tokens.last() is some(:currency) and needs_gap_after(currency_symbol(style)) {
     out.add(:literal, no_break_space)
   }
 }
 
 fn Locale.write_suffix(self, edit out: Formatted, tokens: [Token], style: Style) {
-  if tokens.first() is some(:currency) and needs_gap(currency_symbol(style).chars.first()) {
+  claim out.text.bytes == old out.text.bytes + @suffix_text(tokens, style)
+
+  if tokens.first() is some(:currency) and needs_gap_before(currency_symbol(style)) {
     out.add(:literal, no_break_space)
   }
 
   @write_tokens(edit out, tokens, style)
 }
+
+fn needs_gap_after(symbol: Str) -> Bool { needs_gap(symbol.chars.last()) }
+
+fn needs_gap_before(symbol: Str) -> Bool { needs_gap(symbol.chars.first()) }
 
 // Whether this character of a currency's symbol has to be kept apart from the digits. It's CLDR's
 // rule, which gives $5 but CHF 5, and keeps "Rs." from looking like the start of a fraction.
@@ -85,10 +98,13 @@ fn needs_gap(edge: Char?) -> Bool {
 }
 
 fn currency_symbol(style: Style) -> Str {
+  claim result == symbol_of(style)
+
   style.money()?.symbol else panic("Locale.new only allows ¤ in the patterns for money")
 }
 
 fn Locale.write_tokens(self, edit out: Formatted, tokens: [Token], style: Style) {
+  claim out.text.bytes == old out.text.bytes + @tokens_text(tokens, style)
   claim out.digit_text() == (old out).digit_text()
 
   for token in tokens {
@@ -109,6 +125,8 @@ fn Locale.write_figure(
   options: Options,
   inner_sign: [Token] = [],
 ) {
+  claim out.text.bytes == old out.text.bytes + @figure_text(figure, options, inner_sign)
+
   write_word(edit out, :compact, figure.short_form?.prefix else "")
   @write_tokens(edit out, inner_sign, options.style)
   @write_digits(edit out, figure, options)
@@ -118,10 +136,13 @@ fn Locale.write_figure(
 // Labels a word or a mark, and leaves the spaces around it as literal text.
 fn write_word(edit out: Formatted, kind: PartKind, text: Str) {
   require kind is not :integer | :decimal | :fraction
+  claim out.text.bytes == old out.text.bytes + text.bytes
   claim out.digit_text() == (old out).digit_text()
 
   (before, rest) = unicode.split_prefix_where(text, is_space)
   (word, after) = unicode.split_suffix_where(rest, is_space)
+  prove before.bytes + rest.bytes == text.bytes
+  prove word.bytes + after.bytes == rest.bytes
   out.add(:literal, before)
   out.add(kind, word)
   out.add(:literal, after)
@@ -130,6 +151,7 @@ fn write_word(edit out: Formatted, kind: PartKind, text: Str) {
 fn is_space(char: Char) -> Bool { unicode.category(char) is :space_separator }
 
 fn Locale.write_digits(self, edit out: Formatted, figure: Figure, options: Options) {
+  claim out.text.bytes == old out.text.bytes + @grouped_text(figure, options)
   claim out.digit_text() == (old out).digit_text() + @digit_text(figure, options.style)
 
   separators = if options.style.money() is none { @separators } else { @money_separators }
@@ -142,6 +164,9 @@ fn Locale.write_digits(self, edit out: Formatted, figure: Figure, options: Optio
   for at, size in groups {
     invariant start == groups[..at].sum() and start <= figure.integer.size
     invariant out.digit_text() == (old out).digit_text() + @spelled(figure.integer[..start])
+    invariant out.text.bytes
+      == old out.text.bytes
+        + @in_groups(figure.integer[..start], groups[..at], separators.group.bytes)
 
     if start > 0 { out.add(:group, separators.group) }
     out.add(:integer, @spell(figure.integer[start..start + size]))

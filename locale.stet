@@ -1,6 +1,6 @@
 // A locale's tables, as a user describes them and as they're kept once they've been checked.
 
-part formatting, frames, ranges
+part formatting, frames, ranges, written
 
 import json { Json }
 import unicode
