@@ -7,10 +7,10 @@ const no_short_forms = ShortForms.empty()
 
 pub fn Locale.format(self, value: Number, options: Options = Options {}) -> Formatted {
   // The sign, the symbol and the short form's word that were chosen are written, and nothing else.
-  claim result.text.bytes == @number_text(@figure_for(value, options), options)
+  claim result.text.bytes == @number_text(@wanted_figure(value, options), options)
 
   // No digit is lost, added or moved across the decimal separator.
-  claim result.digit_text() == @digit_text(@figure_for(value, options), options.style)
+  claim result.digit_text() == @digit_text(@wanted_figure(value, options), options.style)
 
   var out = Formatted()
   @write_number(edit out, @figure_for(value, options), options)
@@ -27,6 +27,8 @@ fn Locale.pattern_for(self, style: Style) -> read Pattern {
 }
 
 fn Locale.figure_for(self, value: Number, options: Options) -> Figure {
+  claim result == @wanted_figure(value, options)
+
   layout = @pattern_for(options.style).layout
   rules = Rules {
     precision: options.precision else default_precision(layout, options),
@@ -58,6 +60,7 @@ fn sign_of(figure: Figure, display: SignDisplay) -> Sign {
 
 fn Locale.write_number(self, edit out: Formatted, figure: Figure, options: Options) {
   claim out.text.bytes == old out.text.bytes + @number_text(figure, options)
+  claim out.digit_text() == (old out).digit_text() + @digit_text(figure, options.style)
 
   affixes = @pattern_for(options.style).affixes(sign_of(figure, options.sign))
   is_sign_inside =
@@ -70,6 +73,7 @@ fn Locale.write_number(self, edit out: Formatted, figure: Figure, options: Optio
 
 fn Locale.write_prefix(self, edit out: Formatted, tokens: [Token], style: Style) {
   claim out.text.bytes == old out.text.bytes + @prefix_text(tokens, style)
+  claim out.digit_text() == (old out).digit_text()
 
   @write_tokens(edit out, tokens, style)
   if tokens.last() is some(:currency) and needs_gap_after(currency_symbol(style)) {
@@ -79,6 +83,7 @@ fn Locale.write_prefix(self, edit out: Formatted, tokens: [Token], style: Style)
 
 fn Locale.write_suffix(self, edit out: Formatted, tokens: [Token], style: Style) {
   claim out.text.bytes == old out.text.bytes + @suffix_text(tokens, style)
+  claim out.digit_text() == (old out).digit_text()
 
   if tokens.first() is some(:currency) and needs_gap_before(currency_symbol(style)) {
     out.add(:literal, no_break_space)
@@ -126,6 +131,7 @@ fn Locale.write_figure(
   inner_sign: [Token] = [],
 ) {
   claim out.text.bytes == old out.text.bytes + @figure_text(figure, options, inner_sign)
+  claim out.digit_text() == (old out).digit_text() + @digit_text(figure, options.style)
 
   write_word(edit out, :compact, figure.short_form?.prefix else "")
   @write_tokens(edit out, inner_sign, options.style)

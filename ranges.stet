@@ -10,6 +10,22 @@ pub fn Locale.format_range(
   end: Number,
   options: Options = Options {},
 ) -> Formatted {
+  spec from = @wanted_figure(start, options)
+  spec to = @wanted_figure(end, options)
+
+  // Each end is rounded as `format` rounds it, and one is left out only if it's the same in full.
+  claim if from != to { result.text.bytes == @range_text(from, to, options) }
+  claim if from == to {
+    result.text.bytes
+      == (if start == end { [] } else { @description.approximately.bytes })
+        + @number_text(from, options)
+  }
+
+  // No digit of either end is lost, added or moved.
+  claim result.digit_text()
+    == @digit_text(from, options.style)
+      + if from == to { [] } else { @digit_text(to, options.style) }
+
   first = @figure_for(start, options)
   second = @figure_for(end, options)
 
@@ -45,6 +61,10 @@ pub fn Locale.format_range(
 
 // As in ICU, one character is repeated and more are shared, so it's $3 – $5 but 3–5 €.
 fn Locale.is_one_character(self, affixes: Affixes, style: Style) -> Bool {
+  claim result
+    == (utf8_chars(@prefix_text(affixes.prefix, style) + @suffix_text(affixes.suffix, style)).size
+      == 1)
+
   var written = Formatted()
   @write_prefix(edit written, affixes.prefix, style)
   @write_suffix(edit written, affixes.suffix, style)
@@ -52,6 +72,9 @@ fn Locale.is_one_character(self, affixes: Affixes, style: Style) -> Bool {
 }
 
 fn Locale.write_range_separator(self, edit out: Formatted, is_spaced: Bool) {
+  claim out.text.bytes == old out.text.bytes + @separator_text(is_spaced)
+  claim out.digit_text() == (old out).digit_text()
+
   separator = @description.range_separator
   has_spaces = unicode.trim(separator).size < separator.size
   write_word(

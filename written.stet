@@ -3,6 +3,53 @@
 
 part of locale
 
+// The digits and the short form that the options ask for. `Figure.new` claims what they're worth.
+spec fn Locale.wanted_figure(self, value: Number, options: Options) -> Figure {
+  layout = @pattern_of(options.style).layout
+  usual: Precision = match options.style {
+    _ if options.is_compact => :whole_or_significant(2)
+    :currency(currency) | :accounting(currency) => :places(currency.places, currency.places)
+    :plain | :percent => :places(layout.min_places, layout.max_places)
+  }
+
+  rules = Rules {
+    precision: options.precision else usual,
+    rounding: options.rounding,
+    min_integer_digits: options.min_integer_digits else layout.min_integer_digits,
+    scale: if options.style is :percent { 2 } else { 0 },
+  }
+
+  Figure(value, rules, if options.is_compact { @short_forms } else { no_short_forms })
+}
+
+// Two ends that differ. Each has its own sign and short form, and only a longer symbol is shared.
+spec fn Locale.range_text(self, first: Figure, second: Figure, options: Options) -> [u8] {
+  unsigned = @pattern_of(options.style).unsigned
+  prefix = @prefix_text(unsigned.prefix, options.style)
+  suffix = @suffix_text(unsigned.suffix, options.style)
+  if shows_sign(first, options)
+      or shows_sign(second, options)
+      or utf8_chars(prefix + suffix).size == 1 {
+    return @number_text(first, options) + @separator_text(true) + @number_text(second, options)
+  }
+
+  has_word = (first.short_form?.power else 0) > 0 or (second.short_form?.power else 0) > 0
+  prefix
+    + @figure_text(first, options, [])
+    + @separator_text(has_word)
+    + @figure_text(second, options, [])
+    + suffix
+}
+
+spec fn Locale.separator_text(self, is_spaced: Bool) -> [u8] {
+  separator = @description.range_separator
+  if is_spaced and unicode.trim(separator).size == separator.size {
+    " ".bytes + separator.bytes + " ".bytes
+  } else {
+    separator.bytes
+  }
+}
+
 // The pattern's text for the number's sign, around the short form's word, around the digits.
 spec fn Locale.number_text(self, figure: Figure, options: Options) -> [u8] {
   pattern = @pattern_of(options.style)
@@ -22,6 +69,10 @@ spec fn Locale.number_text(self, figure: Figure, options: Options) -> [u8] {
   @prefix_text(affixes.prefix[..outer], options.style)
     + @figure_text(figure, options, affixes.prefix[outer..])
     + @suffix_text(affixes.suffix, options.style)
+}
+
+spec fn shows_sign(figure: Figure, options: Options) -> Bool {
+  shows_minus(figure, options) or shows_plus(figure, options)
 }
 
 spec fn shows_minus(figure: Figure, options: Options) -> Bool {
