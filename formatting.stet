@@ -6,11 +6,20 @@ const no_break_space = "\u{a0}"
 const no_short_forms = ShortForms.empty()
 
 pub fn Locale.format(self, value: Number, options: Options = Options {}) -> Formatted {
+  spec figure = @wanted_figure(value, options)
+
   // The sign, the symbol and the short form's word that were chosen are written, and nothing else.
-  claim result.text.bytes == @number_text(@wanted_figure(value, options), options)
+  claim result.text.bytes == @number_text(figure, options)
 
   // No digit is lost, added or moved across the decimal separator.
-  claim result.digit_text() == @digit_text(@wanted_figure(value, options), options.style)
+  claim result.digit_text() == @digit_text(figure, options.style)
+
+  // Nor does a reader find any others in the text, unless the caller's currency symbol has one.
+  claim if has_no_digit(symbol_of(options.style), @digits) {
+    @shows(result.text.bytes, figure.integer + figure.fraction)
+  } by {
+    @number_shows(figure, options)
+  }
 
   var out = Formatted()
   @write_number(edit out, @figure_for(value, options), options)
@@ -28,6 +37,7 @@ fn Locale.pattern_for(self, style: Style) -> read Pattern {
 
 fn Locale.figure_for(self, value: Number, options: Options) -> Figure {
   claim result == @wanted_figure(value, options)
+  claim if result.short_form is some(row) { @short_forms.rows.has(row) }
 
   layout = @pattern_for(options.style).layout
   rules = Rules {

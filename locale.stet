@@ -1,6 +1,6 @@
 // A locale's tables, as a user describes them and as they're kept once they've been checked.
 
-part formatting, frames, ranges, written
+part formatting, frames, ranges, written, proofs/stray_digits
 
 import json { Json }
 import unicode
@@ -14,7 +14,7 @@ import ./number { Digit, Number }
 import ./options { Options, SignDisplay, Style }
 import ./pattern { Affixes, InvalidPattern, Layout, Pattern, Sign, Token }
 import ./precision { Precision }
-import ./short_forms { InvalidShortForm, ShortForm, ShortFormFault, ShortForms }
+import ./short_forms { InvalidShortForm, Row, ShortForm, ShortFormFault, ShortForms }
 
 // Digits, marks and patterns that are left out are those of English. Patterns are written as in
 // CLDR.
@@ -100,7 +100,17 @@ pub type Locale {
   accounting: Pattern,
   short_forms: ShortForms,
 }
-  claim @digits.size == 10
+  claim @digits.size == 10 and not @digits.has(' ') and not @digits.has('\u{a0}')
+  // Nothing that it writes beside a number's digits could be read as another digit.
+  claim has_no_digit(@description.minus, @digits) and has_no_digit(@description.plus, @digits)
+  claim has_no_digit(@description.percent, @digits)
+  claim has_no_digit(@description.range_separator, @digits)
+  claim has_no_digit(@description.approximately, @digits)
+  claim separators_have_no_digit(@separators, @digits)
+  claim separators_have_no_digit(@money_separators, @digits)
+  claim pattern_has_no_digit(@plain, @digits) and pattern_has_no_digit(@percent, @digits)
+  claim pattern_has_no_digit(@currency, @digits) and pattern_has_no_digit(@accounting, @digits)
+  claim every row in @short_forms.rows { row_has_no_digit(row, @digits) }
 
 // Checks all of a description, so that formatting can't fail. It refuses digits, separators and
 // signs that a reader couldn't tell apart.
@@ -145,6 +155,10 @@ fn refuse_row(magnitude: u16, take fault: ShortFormFault) -> never fails Invalid
 }
 
 fn read_digits(text: Str) -> List<Char> fails InvalidLocale {
+  claim if succeeds {
+    result.size == 10 and not result.has(' ') and not result.has('\u{a0}')
+  }
+
   digits = text.char_list()
   if digits.size != 10 or Set.of(digits).size != 10 { refuse("digits", :not_ten_digits) }
   for at, char in digits {
@@ -161,11 +175,15 @@ fn read_digits(text: Str) -> List<Char> fails InvalidLocale {
 
 // Checks a character that's written beside a number's digits.
 fn check_char(field: Str, char: Char, digits: [Char]) fails InvalidLocale {
+  claim if succeeds { not is_digit_code(Int(char), digits) }
+
   if reads_as_digit(char, digits) { refuse(field, :has_digit) }
   if disturbs_digits(char) { refuse(field, :disturbs_digits) }
 }
 
 fn check_mark(field: Str, mark: Str, digits: [Char]) fails InvalidLocale {
+  claim if succeeds { has_no_digit(mark, digits) }
+
   if mark.is_empty() { refuse(field, :empty) }
   for char in mark.chars { check_char(field, char, digits) }
 }
@@ -192,6 +210,8 @@ fn read_separators(
   group: Str,
   digits: [Char],
 ) -> Separators fails InvalidLocale {
+  claim if succeeds { separators_have_no_digit(result, digits) }
+
   decimal_field = "{field_prefix}decimal"
   group_field = "{field_prefix}group"
   check_separator(decimal_field, decimal, digits)
@@ -206,30 +226,46 @@ fn read_separators(
 // `symbol` is the one that the pattern has to have, with each sign.
 fn read_pattern(field: Str, text: Str, symbol: Token?, digits: [Char]) -> Pattern
     fails InvalidLocale {
+  claim if succeeds { pattern_has_no_digit(result, digits) }
+
   pattern = Pattern.parse(text) catch problem { refuse(field, :bad_pattern(problem)) }
-  for affixes in [pattern.unsigned, pattern.negative] {
-    for token in affixes.prefix + affixes.suffix {
-      if token is :literal(char) { check_char(field, char, digits) }
-    }
-
-    for token in [Token.percent, Token.currency] {
-      if affixes.count(token) != if symbol == token { 1 } else { 0 } {
-        refuse(field, :wrong_symbols)
-      }
-    }
-  }
-
+  check_affixes(field, pattern.unsigned, symbol, digits)
+  check_affixes(field, pattern.negative, symbol, digits)
+  check_affixes(field, pattern.positive, symbol, digits)
   pattern
 }
 
+fn check_affixes(field: Str, affixes: Affixes, symbol: Token?, digits: [Char]) fails InvalidLocale {
+  claim if succeeds { affixes_have_no_digit(affixes, digits) }
+
+  for token in affixes.prefix + affixes.suffix {
+    if token is :literal(char) { check_char(field, char, digits) }
+  }
+
+  for token in [Token.percent, Token.currency] {
+    if affixes.count(token) != if symbol == token { 1 } else { 0 } { refuse(field, :wrong_symbols) }
+  }
+}
+
 fn read_short_forms(forms: [ShortForm], digits: [Char]) -> ShortForms fails InvalidLocale {
+  claim if succeeds {
+    every row in result.rows { row_has_no_digit(row, digits) }
+  }
+
   short_forms = ShortForms(forms) catch problem { refuse_row(problem.magnitude, problem.fault) }
   for row in short_forms.rows {
-    for char in (row.prefix + row.suffix).chars {
-      if reads_as_digit(char, digits) { refuse_row(row.magnitude, :has_digit) }
-      if disturbs_digits(char) { refuse_row(row.magnitude, :disturbs_digits) }
-    }
+    check_word(row.magnitude, row.prefix, digits)
+    check_word(row.magnitude, row.suffix, digits)
   }
 
   short_forms
+}
+
+fn check_word(magnitude: u16, word: Str, digits: [Char]) fails InvalidLocale {
+  claim if succeeds { has_no_digit(word, digits) }
+
+  for char in word.chars {
+    if reads_as_digit(char, digits) { refuse_row(magnitude, :has_digit) }
+    if disturbs_digits(char) { refuse_row(magnitude, :disturbs_digits) }
+  }
 }

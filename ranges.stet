@@ -26,6 +26,23 @@ pub fn Locale.format_range(
     == @digit_text(from, options.style)
       + if from == to { [] } else { @digit_text(to, options.style) }
 
+  claim if has_no_digit(symbol_of(options.style), @digits) {
+    @shows(
+      result.text.bytes,
+      from.integer + from.fraction + if from == to { [] } else { to.integer + to.fraction },
+    )
+  } by {
+    @range_shows(from, to, options)
+    @number_shows(from, options)
+    @mark_shows_none(@description.approximately)
+    @shows_both(
+      @description.approximately.bytes,
+      [],
+      @number_text(from, options),
+      from.integer + from.fraction,
+    )
+  }
+
   first = @figure_for(start, options)
   second = @figure_for(end, options)
 

@@ -27,8 +27,8 @@ spec fn Locale.range_text(self, first: Figure, second: Figure, options: Options)
   unsigned = @pattern_of(options.style).unsigned
   prefix = @prefix_text(unsigned.prefix, options.style)
   suffix = @suffix_text(unsigned.suffix, options.style)
-  if shows_sign(first, options)
-      or shows_sign(second, options)
+  if is_signed(first, options)
+      or is_signed(second, options)
       or utf8_chars(prefix + suffix).size == 1 {
     return @number_text(first, options) + @separator_text(true) + @number_text(second, options)
   }
@@ -52,34 +52,36 @@ spec fn Locale.separator_text(self, is_spaced: Bool) -> [u8] {
 
 // The pattern's text for the number's sign, around the short form's word, around the digits.
 spec fn Locale.number_text(self, figure: Figure, options: Options) -> [u8] {
-  pattern = @pattern_of(options.style)
-  affixes = if shows_minus(figure, options) {
-    pattern.negative
-  } else if shows_plus(figure, options) {
-    pattern.positive
-  } else {
-    pattern.unsigned
-  }
-
-  // A short form such as "elfu -0" moves a sign that's next to it inside.
-  is_sign_inside = figure.short_form is some(row)
-    and row.is_sign_inside
-    and affixes.prefix.last() is some(:minus | :plus)
-  outer = affixes.prefix.size - if is_sign_inside { 1 } else { 0 }
+  affixes = @affixes_of(figure, options)
+  outer = outer_size(figure, affixes)
   @prefix_text(affixes.prefix[..outer], options.style)
     + @figure_text(figure, options, affixes.prefix[outer..])
     + @suffix_text(affixes.suffix, options.style)
 }
 
-spec fn shows_sign(figure: Figure, options: Options) -> Bool {
-  shows_minus(figure, options) or shows_plus(figure, options)
+spec fn Locale.affixes_of(self, figure: Figure, options: Options) -> Affixes {
+  pattern = @pattern_of(options.style)
+  if has_minus(figure, options) { return pattern.negative }
+  if has_plus(figure, options) { pattern.positive } else { pattern.unsigned }
 }
 
-spec fn shows_minus(figure: Figure, options: Options) -> Bool {
+// How much of the prefix comes before the word. "elfu -0" moves a sign that's next to it inside.
+spec fn outer_size(figure: Figure, affixes: Affixes) -> Int {
+  is_sign_inside = figure.short_form is some(row)
+    and row.is_sign_inside
+    and affixes.prefix.last() is some(:minus | :plus)
+  affixes.prefix.size - if is_sign_inside { 1 } else { 0 }
+}
+
+spec fn is_signed(figure: Figure, options: Options) -> Bool {
+  has_minus(figure, options) or has_plus(figure, options)
+}
+
+spec fn has_minus(figure: Figure, options: Options) -> Bool {
   figure.is_negative and options.sign is not :hidden
 }
 
-spec fn shows_plus(figure: Figure, options: Options) -> Bool {
+spec fn has_plus(figure: Figure, options: Options) -> Bool {
   is_zero = figure.integer.all(digit => digit == 0) and figure.fraction.all(digit => digit == 0)
   not figure.is_negative
     and (options.sign is :always or (options.sign is :except_zero and not is_zero))
@@ -127,16 +129,19 @@ spec fn Locale.figure_text(self, figure: Figure, options: Options, inner_sign: [
   if figure.short_form is some(row) { row.prefix.bytes + signed + row.suffix.bytes } else { signed }
 }
 
-// The digits and their separators. `grouping.split` has claims of its own.
-spec fn Locale.grouped_text(self, figure: Figure, options: Options) -> [u8] {
-  separators = @separators_of(options.style)
-  groups = grouping.split(
+// `grouping.split` has claims of its own.
+spec fn Locale.group_sizes(self, figure: Figure, options: Options) -> [Size] {
+  grouping.split(
     max(figure.integer.size, 1),
     if options.is_grouped { @pattern_of(options.style).layout.groups } else { none },
     max(@description.min_grouping_digits, if options.is_compact { 2 } else { 1 }),
   )
+}
 
-  whole = @in_groups(figure.integer, groups, separators.group.bytes)
+// The digits and their separators.
+spec fn Locale.grouped_text(self, figure: Figure, options: Options) -> [u8] {
+  separators = @separators_of(options.style)
+  whole = @in_groups(figure.integer, @group_sizes(figure, options), separators.group.bytes)
   if figure.fraction.size == 0 { return whole }
   whole + separators.decimal.bytes + @spelled(figure.fraction)
 }
@@ -147,4 +152,46 @@ spec fn Locale.in_groups(self, digits: [Digit], sizes: [Size], separator: [u8]) 
   if sizes.size <= 1 { return @spelled(digits) }
   at = max(digits.size - sizes[sizes.size - 1], 0)
   @in_groups(digits[..at], sizes[..sizes.size - 1], separator) + separator + @spelled(digits[at..])
+}
+
+// Whether a reader finds exactly these digits in the text, in this order, whatever the labels say.
+spec fn Locale.shows(self, text: [u8], digits: [Digit]) -> Bool {
+  is_utf8(text)
+    and utf8_chars(text).filter(code => is_digit_code(code, @digits))
+      == digits.map(digit => Int(@digits[digit]))
+}
+
+// Whether a code point is one of the locale's digits, or a digit of any other script.
+spec fn is_digit_code(code: Int, digits: [Char]) -> Bool {
+  0 <= code < 0x11_0000
+    and Char.of(u32(code)) is some(char)
+    and (digits.has(char) or unicode.is_digit(char))
+}
+
+spec fn has_no_digit(text: Str, digits: [Char]) -> Bool {
+  every char in text.char_list() { not is_digit_code(Int(char), digits) }
+}
+
+spec fn tokens_have_no_digit(tokens: [Token], digits: [Char]) -> Bool {
+  every token in tokens {
+    if token is :literal(char) { not is_digit_code(Int(char), digits) }
+  }
+}
+
+spec fn affixes_have_no_digit(affixes: Affixes, digits: [Char]) -> Bool {
+  tokens_have_no_digit(affixes.prefix, digits) and tokens_have_no_digit(affixes.suffix, digits)
+}
+
+spec fn pattern_has_no_digit(pattern: Pattern, digits: [Char]) -> Bool {
+  affixes_have_no_digit(pattern.unsigned, digits)
+    and affixes_have_no_digit(pattern.negative, digits)
+    and affixes_have_no_digit(pattern.positive, digits)
+}
+
+spec fn separators_have_no_digit(separators: Separators, digits: [Char]) -> Bool {
+  has_no_digit(separators.decimal, digits) and has_no_digit(separators.group, digits)
+}
+
+spec fn row_has_no_digit(row: Row, digits: [Char]) -> Bool {
+  has_no_digit(row.prefix, digits) and has_no_digit(row.suffix, digits)
 }
