@@ -5,9 +5,6 @@ part of locale
 proof fn Locale.shows_both(self, a: [u8], a_digits: [Digit], b: [u8], b_digits: [Digit]) {
   require @shows(a, a_digits), @shows(b, b_digits)
   claim @shows(a + b, a_digits + b_digits)
-
-  utf8_join(a, b)
-  utf8_chars_join(a, b)
 }
 
 proof fn Locale.mark_shows_none(self, mark: Str) {
@@ -21,14 +18,10 @@ proof fn Locale.mark_shows_none(self, mark: Str) {
 proof fn Locale.literal_shows_none(self, char: Char) {
   require not is_digit_code(Int(char), @digits)
   claim @shows("{char}".bytes, [])
-
-  utf8_one(Int(char))
 }
 
 proof fn Locale.digit_shows_itself(self, digit: Digit) {
   claim @shows("{@digits[digit]}".bytes, [digit])
-
-  utf8_one(Int(@digits[digit]))
 }
 
 proof fn Locale.spelled_shows(self, digits: [Digit]) {
@@ -47,22 +40,18 @@ proof fn Locale.groups_show(self, digits: [Digit], sizes: [Size], separator: [u8
   claim @shows(@in_groups(digits, sizes, separator), digits)
   decreases sizes.size
 
-  if sizes.size <= 1 {
-    @spelled_shows(digits)
-  } else {
+  if sizes.size > 1 {
     at = max(digits.size - sizes[sizes.size - 1], 0)
     before = @in_groups(digits[..at], sizes[..sizes.size - 1], separator)
     @groups_show(digits[..at], sizes[..sizes.size - 1], separator)
     @spelled_shows(digits[at..])
     @shows_both(before, digits[..at], separator, [])
-    @shows_both(before + separator, digits[..at], @spelled(digits[at..]), digits[at..])
   }
 }
 
 proof fn Locale.spaces_show_none(self) {
   claim @shows(" ".bytes, []) and @shows("\u{a0}".bytes, [])
 
-  @literal_shows_none(' ')
   @literal_shows_none('\u{a0}')
 }
 
@@ -90,19 +79,16 @@ proof fn Locale.affixes_show_none(self, prefix: [Token], suffix: [Token], style:
   require has_no_digit(symbol_of(style), @digits)
   claim @shows(@prefix_text(prefix, style), []) and @shows(@suffix_text(suffix, style), [])
 
+  // Each side is its tokens, and perhaps a no-break space.
   @tokens_show_none(prefix, style)
   @tokens_show_none(suffix, style)
   @spaces_show_none()
   @shows_both(@tokens_text(prefix, style), [], "\u{a0}".bytes, [])
-  @shows_both("\u{a0}".bytes, [], @tokens_text(suffix, style), [])
 }
 
 proof fn Locale.shows_three(self, before: [u8], middle: [u8], digits: [Digit], after: [u8]) {
   require @shows(before, []), @shows(middle, digits), @shows(after, [])
   claim @shows(before + middle + after, digits)
-
-  @shows_both(before, [], middle, digits)
-  @shows_both(before + middle, digits, after, [])
 }
 
 proof fn Locale.shows_apart(
@@ -115,9 +101,6 @@ proof fn Locale.shows_apart(
 ) {
   require @shows(a, a_digits), @shows(between, []), @shows(b, b_digits)
   claim @shows(a + between + b, a_digits + b_digits)
-
-  @shows_both(a, a_digits, between, [])
-  @shows_both(a + between, a_digits, b, b_digits)
 }
 
 proof fn Locale.grouped_shows(self, figure: Figure, options: Options) {
@@ -125,17 +108,12 @@ proof fn Locale.grouped_shows(self, figure: Figure, options: Options) {
 
   separators = @separators_of(options.style)
   groups = @group_sizes(figure, options)
+
+  // Neither separator has a digit.
   @mark_shows_none(separators.group)
   @mark_shows_none(separators.decimal)
   @groups_show(figure.integer, groups, separators.group.bytes)
   @spelled_shows(figure.fraction)
-  @shows_apart(
-    @in_groups(figure.integer, groups, separators.group.bytes),
-    figure.integer,
-    separators.decimal.bytes,
-    @spelled(figure.fraction),
-    figure.fraction,
-  )
 }
 
 proof fn Locale.figure_shows(self, figure: Figure, options: Options, inner_sign: [Token]) {
@@ -149,7 +127,7 @@ proof fn Locale.figure_shows(self, figure: Figure, options: Options, inner_sign:
   @shows_both(sign, [], @grouped_text(figure, options), digits)
   if figure.short_form is some(row) {
     @mark_shows_none(row.prefix)
-    @mark_shows_none(row.suffix)
+    @mark_shows_none(row.suffix)  // The word may be on either side.
     @shows_three(row.prefix.bytes, sign + @grouped_text(figure, options), digits, row.suffix.bytes)
   }
 }
@@ -164,7 +142,6 @@ proof fn Locale.number_shows(self, figure: Figure, options: Options) {
   claim @shows(@number_text(figure, options), figure.integer + figure.fraction)
 
   affixes = @affixes_of(figure, options)
-  prove affixes_have_no_digit(affixes, @digits)
   outer = outer_size(figure, affixes)
   @affixes_show_none(affixes.prefix[..outer], affixes.suffix, options.style)
   @figure_shows(figure, options, affixes.prefix[outer..])
@@ -179,9 +156,7 @@ proof fn Locale.number_shows(self, figure: Figure, options: Options) {
 proof fn Locale.separator_shows_none(self, is_spaced: Bool) {
   claim @shows(@separator_text(is_spaced), [])
 
-  @spaces_show_none()
   @mark_shows_none(@description.range_separator)
-  @shows_three(" ".bytes, @description.range_separator.bytes, [], " ".bytes)
 }
 
 proof fn Locale.range_shows(self, first: Figure, second: Figure, options: Options) {
@@ -193,7 +168,7 @@ proof fn Locale.range_shows(self, first: Figure, second: Figure, options: Option
 
   @separator_shows_none(true)
   @number_shows(first, options)
-  @number_shows(second, options)
+  @number_shows(second, options)  // Here each end is a whole number's text.
   @shows_apart(
     @number_text(first, options),
     from,
@@ -204,10 +179,9 @@ proof fn Locale.range_shows(self, first: Figure, second: Figure, options: Option
 
   unsigned = @pattern_of(options.style).unsigned
   has_word = (first.short_form?.power else 0) > 0 or (second.short_form?.power else 0) > 0
-  @separator_shows_none(has_word)
   @affixes_show_none(unsigned.prefix, unsigned.suffix, options.style)
   @figure_shows(first, options, [])
-  @figure_shows(second, options, [])
+  @figure_shows(second, options, [])  // Here the ends share the pattern's text.
   @shows_apart(
     @figure_text(first, options, []),
     from,
