@@ -79,3 +79,8 @@ test "a short form can put the sign next to the digits" {
   expect formatted("5200", Options { ..compact, sign: :always }, swahili).text == "elfu +5.2"
   expect formatted("-999999", compact, swahili).text == "-1M"
 }
+
+test "otherwise the sign comes before the word" {
+  description = with_forms([(3, each("elfu 0", "elfu 0;-elfu 0"))])
+  expect formatted("-5200", compact, description).text == "-elfu 5.2"
+}

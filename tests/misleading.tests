@@ -160,6 +160,8 @@ test "a whole number can't look like a fraction" {
     == "plain_pattern starts_fraction"
   expect verdict(Description { currency_pattern: "¤:0", currency_decimal: ":" })
     == "currency_pattern starts_fraction"
+  expect verdict(Description { plain_pattern: "'.'0", currency_decimal: ":" })
+    == "plain_pattern starts_fraction"
   expect verdict(thousands("'.'0K")) == "short_forms 3 starts_fraction"
   expect verdict(Description { approximately: "ca.", plain_pattern: "'रु.'0" }) == "accepted"
 }

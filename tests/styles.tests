@@ -49,6 +49,20 @@ test "letters are only spaced where they'd touch the digits" {
   expect formatted("-5", franc, Description { currency_pattern: "¤ 0;¤-0" }).text == "CHF-5.00"
 }
 
+fn on_each_side(symbol: Text) -> Text {
+  options = Options { style: :currency(Currency { symbol, places: 0 }) }
+  ["¤0", "0¤"]
+    .map(currency_pattern => formatted("5", options, Description { currency_pattern }).text)
+    .join("|")
+}
+
+// Only the end of the symbol that touches the digits counts.
+test on_each_side {
+  "US$"  => "US$5|5\u{a0}US$"
+  "$US"  => "$US\u{a0}5|5$US"
+  " kr " => " kr 5|5 kr "
+}
+
 test "an accountant's negative is in parentheses" {
   options = Options { style: :accounting(dollar) }
   expect labeled(formatted("-5", options, ledger))
