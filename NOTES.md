@@ -5,6 +5,8 @@
 - **Which way do ties go by default?** To the even digit, as in ICU. JavaScript rounds them away from zero, which is `:half_up` here.
 - **Do short forms need plurals?** Here each has one wording. That rules out long forms such as "2 Millionen", and Arabic's separate word for 3 to 10 thousand.
 - **May a number's exponent have a limit?** The spec gives none. `Number.parse` has one that the caller can raise, because "1e9999999999" would otherwise ask for 10 GB.
+- **Should a misleading table be refused even if it's CLDR's?** Here it is. In CLDR 42, the short forms of bn and hi_Latn each have two rows that differ only by a space and stand for different powers, so Bengali would show 10^9 and 10^11 alike. Correct or drop the later row to use them.
+- **Should a currency's symbol be checked?** It isn't, since it comes with the options and `format` doesn't fail. A symbol such as "1" or "-" would mislead a reader.
 
 ## Rules that must always hold
 1. The number that I see is my exact value, rounded once, in the way that I asked for.
@@ -23,11 +25,11 @@
 - A currency's symbol gets a no-break space where a letter or a punctuation mark would touch the number, as in CHF 5.00.
 - A plus sign goes where the pattern's minus does, or first if it has none.
 - A range's ends are rounded separately, and written in the order given, even if the first is larger.
-- If a range's ends round to the same number, it's written once. The locale's `approximately` mark comes before it, unless the ends were exactly equal.
+- If a range's ends round to the same number, it's written once. The locale's `approximately` mark comes before it, unless the ends were exactly equal. Ends that differ only in a hidden sign are both written, as in 5–5.
 - Each end of a range keeps its own sign and short form. If neither has a sign, the symbol and its spaces are written once, unless they're a single character: 3–5 € but $3 – $5. The separator gets spaces if either end has its own sign, symbol or short form.
 - Texts in a description are compared by how they look. Spaces and invisible characters don't count, all straight dashes are alike, and so are variants such as fullwidth forms.
 - A description is refused if it hasn't ten different visible digits, a mark is empty, a mark other than a sign or a group separator is invisible, two of its decimal, group and range separators or its plus and minus look the same, or a pattern lacks its symbol or has the wrong one.
-- A description is also refused if it could change the digits that a reader sees. That's when a digit is out of order, when a mark, a pattern's text or a short form has a digit of any script, a control character other than a tab or a right-to-left override, or when a decimal or group separator has a direction mark.
+- A description is also refused if it could change the digits that a reader sees. That's when a digit is out of order, when a mark, a pattern's text or a short form has a digit of any script, a right-to-left override, a line break or a control character other than a tab, or when a decimal or group separator has a direction mark.
 - Nothing that's written around a positive number may look like a minus. That's a dash at either end of the text before or after the digits (but "5.–" and "5,-" are allowed), or a parenthesis that opens before them and isn't closed there.
 - A negative pattern needs such a dash or parenthesis, or else a character other than + that isn't in the positive patterns, the short forms or the mark for approximately. Moving the currency's symbol isn't enough.
 - A decimal separator can't come just before the digits, unless it follows a letter, as in "ca.5". The mark for approximately can't look like a short form that comes before the digits.

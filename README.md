@@ -69,17 +69,22 @@ fn main() {
 - **Patterns** are CLDR's. `#,##,##0.0#` gives the group sizes and the least and most places, and `¤`, `%`, `-` and `+` stand for the symbols. A negative form may follow a semicolon, as in `¤#,##0.00;(¤#,##0.00)`. Text in single quotes is literal. A pattern with an exponent, a rounding increment, `@`, `*`, `‰` or `¤¤` is refused.
 - **A short form** is used from 10^`magnitude` until the next one. Its zeros are the digits that 10^`magnitude` keeps, so 10 with `00 mil M` writes 10^10 as 10 mil M. It has one wording, with no plural forms.
 
+A description that could show a reader another number is refused. Examples are a pattern or a short form with a digit in its text, an invisible decimal separator, `0K` and `0 K` for different powers, "." as the range separator, and the pattern `-0;0`. NOTES.md has the rules. They can't tell what a word means, so `0M` for thousands is accepted, and they don't know every pair of characters that look alike. A currency's symbol isn't checked, and is written as you give it.
+
 ## What's proved
-- The digits that are chosen, read with their short form, are the exact value rounded once, at the precision and in the mode that are in force. Rounding never flips a sign, and moves a value by less than one step, or by at most half of one in the `half_` modes.
+These hold for any call that returns. They start from a Number, and from the patterns and short forms as `Locale(…)` read them.
+- The digits that are chosen, read with their short form, are the exact value rounded once, with the precision, mode and style of the options. That goes for each end of a range too. Rounding never flips a sign, and moves a value by less than one step, or by at most half of one in the `half_` modes.
 - The short form fits the rounded value. The whole part is never large enough for a later row of the table, as 1000K would be, or too small for its own, as 0.9M would be.
 - The parts of any result join to exactly its text, and none is empty.
-- The `integer`, `decimal` and `fraction` parts from `format` are exactly the chosen digits, in order, in the locale's digit characters.
-- The sizes that are worked out for the groups follow the locale's, and cover every digit.
-- The sign that's chosen is negative exactly when the rounded value is negative and the sign isn't hidden. Writing it is only tested.
+- A number's text is exactly the pattern's text for its sign, around the short form's word, around the grouped digits. The negative pattern is used exactly when the rounded value is negative and the sign isn't hidden. That a reader would take that pattern for a debt is only tested.
+- A range's text has both ends in order, each with its own sign and short form, and the separator between them. It has just one end only if both come out the same, and then it has the mark for approximately unless the values were equal.
+- The only digits in the text of a number or a range are the chosen ones, in order, whatever description was accepted. That counts the locale's digits and the decimal digits of every script, and supposes that your currency symbol has none.
+- The `integer`, `decimal` and `fraction` parts, taken together, are exactly the chosen digits and their decimal separator.
+- The groups have the locale's sizes, and cover every digit.
 
 ## What's only tested
-- Reading numbers, patterns, short forms and descriptions, and refusing bad ones.
-- Turning options into a precision, a scale and a table of short forms, padding a fraction with zeros, and writing group separators, signs, symbols and the words of short forms. These are compared with a model in whole-number arithmetic, and each locale's output is read back to the same number.
-- Ranges, whose ends are rounded by the proved code.
+- Reading numbers, patterns, short forms and descriptions, and refusing bad ones. Every text of up to six characters from a small alphabet is compared with a plain reader of numbers.
+- That signs, separators and words can be seen and told apart. Awkward descriptions are generated, and in each one that's accepted, a set of numbers and ranges must all look different.
+- Which label each part has, how many zeros pad a number, and which symbols get a no-break space. Numbers and ranges are compared, labels and all, with a model in whole-number arithmetic, and each locale's output is read back to the same number.
 - The ten locales, against texts from ICU 72.
 - That formatting doesn't panic. Some sums and indexes are checked as it runs.
