@@ -170,3 +170,9 @@ test "about 5 can't look like 5000" {
   expect verdict(thousands("K 0", Description { approximately: "K" }))
     == `approximately same_as("short_forms")`
 }
+
+test "a control or a format character can't stand for a digit, a sign or a separator" {
+  expect verdict(Description { digits: "\u{8}123456789" }) == "digits not_ten_digits"
+  expect verdict(Description { minus: "\u{fff9}" }) == "plain_pattern no_sign"
+  expect verdict(Description { decimal: "\u{13430}" }) == "decimal invisible"
+}
