@@ -19,7 +19,10 @@ pub fn look_of(text: Str) -> Text {
 
 // U+2800 is the Braille pattern with no dots.
 pub fn is_visible(char: Char) -> Bool {
-  not char.is_space() and not unicode.is_default_ignorable(char) and char != '\u{2800}'
+  not char.is_space()
+    and not unicode.is_default_ignorable(char)
+    and unicode.category(char) is not :control | :format
+    and char != '\u{2800}'
 }
 
 // Whether it could be taken for a minus. Unicode counts wavy lines as dashes, but readers don't.
