@@ -176,3 +176,8 @@ test "a control or a format character can't stand for a digit, a sign or a separ
   expect verdict(Description { minus: "\u{fff9}" }) == "plain_pattern no_sign"
   expect verdict(Description { decimal: "\u{13430}" }) == "decimal invisible"
 }
+
+test "digits are compared by how they look" {
+  digits = each("¹⁰²³⁴⁵⁶⁷⁸⁹", "AＡ23456789", "．123456789", "⁻123456789", "\u{301}123456789")
+  expect verdict(Description { digits }) == "digits not_ten_digits"
+}
