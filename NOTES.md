@@ -28,8 +28,9 @@
 - If a range's ends round to the same number, it's written once. The locale's `approximately` mark comes before it, unless the ends were exactly equal. Ends that differ only in a hidden sign are both written, as in 5–5.
 - Each end of a range keeps its own sign and short form. If neither has a sign, the symbol and its spaces are written once, unless they're a single character: 3–5 € but $3 – $5. The separator gets spaces if either end has its own sign, symbol or short form.
 - Texts in a description are compared by how they look. Spaces and invisible characters don't count, all straight dashes are alike, and so are variants such as fullwidth forms.
-- A description is refused if it hasn't ten different visible digits, a mark is empty, a mark other than a sign or a group separator is invisible, two of its decimal, group and range separators or its plus and minus look the same, or a pattern lacks its symbol or has the wrong one.
-- A description is also refused if it could change the digits that a reader sees. That's when a digit is out of order, when a mark, a pattern's text or a short form has a digit of any script, a right-to-left override, a line break or a control character other than a tab, or when a decimal or group separator has a direction mark.
+- A locale needs ten digits that look different. Each is a letter, a numeral or a picture, and not punctuation, an accent or an operator. One that reads as a number, as ² does, has to stand for that number.
+- A description is refused if a mark is empty, a mark other than a sign or a group separator is invisible, two of its decimal, group and range separators or its plus and minus look the same, or a pattern lacks its symbol or has the wrong one.
+- A description is also refused if it could change the digits that a reader sees. That's when a mark, a pattern's text or a short form has a digit of any script, a right-to-left override, a line break or a control character other than a tab, or when a decimal or group separator has a direction mark.
 - Nothing that's written around a positive number may look like a minus. That's a dash at either end of the text before or after the digits (but "5.–" and "5,-" are allowed), or a parenthesis that opens before them and isn't closed there.
 - A negative pattern needs such a dash or parenthesis, or else a character other than + that isn't in the positive patterns, the short forms or the mark for approximately. Moving the currency's symbol isn't enough.
 - A decimal separator can't come just before the digits, unless it follows a letter, as in "ca.5". The mark for approximately can't look like a short form that comes before the digits.

@@ -26,7 +26,7 @@ pub fn is_visible(char: Char) -> Bool {
 }
 
 // Whether it could be taken for a minus. Unicode counts wavy lines as dashes, but readers don't.
-pub fn is_dash(char: Char) -> Bool {
+fn is_dash(char: Char) -> Bool {
   char is '−' | '˗' | '➖'
     or (unicode.category(char) is :dash_punctuation and char is not '〜' | '〰')
 }
@@ -34,6 +34,15 @@ pub fn is_dash(char: Char) -> Bool {
 // A reader takes any script's digits as part of a number, and not only the locale's own.
 pub fn reads_as_digit(char: Char, locale_digits: [Char]) -> Bool {
   locale_digits.has(char) or unicode.is_digit(char)
+}
+
+// Returns what a character looks like, if it could serve as a digit. Among digits, a reader would
+// take punctuation, an accent or an operator for a separator or a sign, and ⑩ for two digits.
+pub fn look_as_digit(char: Char) -> Char? {
+  [look] = look_of("{char}").char_list() else return none
+  if unicode.category(look).label[0] is 'P' | 'M' { return none }
+  if unicode.category(look) is :math_symbol | :currency_symbol | :modifier_symbol { return none }
+  look
 }
 
 // A control character can erase digits or break their line, and U+202E writes 1234 as 4321.

@@ -5,7 +5,7 @@ part formatting, frames, ranges, written, proofs/stray_digits
 import json { Json }
 import unicode
 import ./appearance {
-  disturbs_digits, is_dash, is_direction_mark, is_visible, look_of, reads_as_digit,
+  disturbs_digits, is_direction_mark, is_visible, look_as_digit, look_of, reads_as_digit,
 }
 import ./figure { Figure, Rules }
 import ./formatted { Formatted, PartKind }
@@ -160,14 +160,16 @@ fn read_digits(text: Str) -> List<Char> fails InvalidLocale {
   }
 
   digits = text.char_list()
-  if digits.size != 10 or Set.of(digits).size != 10 { refuse("digits", :not_ten_digits) }
+  if digits.size != 10 or not digits.all(is_visible) { refuse("digits", :not_ten_digits) }
+
+  var looks = List<Char>()
   for at, char in digits {
-    if not is_visible(char) or is_dash(char) { refuse("digits", :not_ten_digits) }
+    look = look_as_digit(char) else refuse("digits", :not_ten_digits)
 
     // "1234567890" would write 5 as 6.
-    if unicode.digit_value(char) is some(value) and value != at {
-      refuse("digits", :not_ten_digits)
-    }
+    is_misplaced = unicode.digit_value(look) is some(value) and value != at
+    if is_misplaced or looks.has(look) { refuse("digits", :not_ten_digits) }
+    looks.push(look)
   }
 
   digits
