@@ -181,3 +181,19 @@ test "digits are compared by how they look" {
   digits = each("¹⁰²³⁴⁵⁶⁷⁸⁹", "AＡ23456789", "．123456789", "⁻123456789", "\u{301}123456789")
   expect verdict(Description { digits }) == "digits not_ten_digits"
 }
+
+// Its debts are in parentheses, so its minus is left over to be misused.
+const triangle = Description {
+  minus: "▲",
+  plain_pattern: "0;(0)",
+  percent_pattern: "0%;(0%)",
+  currency_pattern: "¤0;(¤0)",
+}
+
+test "a credit can't have the locale's own minus, or be in parentheses" {
+  plain_pattern = each("-0;(0)", "0▲;(0)", "a) (0);-0")
+  expect verdict(Description { ..triangle, plain_pattern }) == "plain_pattern looks_negative"
+  expect verdict(Description { ..triangle, approximately: "▲" }) == "approximately looks_negative"
+  expect verdict(thousands("▲0K", triangle)) == "short_forms 3 looks_negative"
+  expect verdict(triangle) == "accepted"
+}
