@@ -7,11 +7,24 @@ part of locale
 data Frame { before: Text, after: Text = "" }
 
 // Whether it has a dash where a minus could be, or opens an accountant's parenthesis.
-fn Frame.looks_negative(self) -> Bool {
+fn Frame.looks_negative(self) -> Bool { @has_as_sign("-") or leaves_parenthesis_open(@before) }
+
+// Whether `mark` is somewhere that a sign could be.
+fn Frame.has_as_sign(self, mark: Str) -> Bool {
   // "5.–" and "5,-" are ways to write a whole amount.
   after = if @after == ".-" or @after == ",-" { "" } else { @after[..] }
-  [@before[..], after].any(side => side.starts_with("-") or side.ends_with("-"))
-    or @before.count("(") > @before.count(")")
+  not mark.is_empty()
+    and [@before[..], after].any(side => side.starts_with(mark) or side.ends_with(mark))
+}
+
+fn leaves_parenthesis_open(text: Str) -> Bool {
+  var depth = 0
+  for char in text.chars {
+    if char == '(' { depth += 1 }
+    if char == ')' and depth > 0 { depth -= 1 }
+  }
+
+  depth > 0
 }
 
 // Whether 5 would look like .5. After a letter, as in "ca.5", a point ends an abbreviation.
@@ -25,7 +38,7 @@ fn Frame.has(self, char: Char) -> Bool { @before.chars.has(char) or @after.chars
 fn Locale.check_frames(self) fails InvalidLocale {
   approximately = Frame { before: look_of(@description.approximately) }
   if @problem_with(approximately) is some(problem) { refuse("approximately", problem) }
-  if Frame { before: look_of(@description.plus) }.looks_negative() {
+  if @looks_like_debt(Frame { before: look_of(@description.plus) }) {
     refuse("plus", :looks_negative)
   }
 
@@ -33,7 +46,7 @@ fn Locale.check_frames(self) fails InvalidLocale {
   var extras: List<Frame> = [approximately]
   for row in @short_forms.rows {
     word = Frame { before: look_of(row.prefix), after: look_of(row.suffix) }
-    if word.looks_negative() { refuse_row(row.magnitude, :looks_negative) }
+    if @looks_like_debt(word) { refuse_row(row.magnitude, :looks_negative) }
     if @starts_fraction(word) { refuse_row(row.magnitude, :starts_fraction) }
     if word.before == approximately.before { refuse("approximately", :same_as("short_forms")) }
     extras.push(word)
@@ -66,9 +79,13 @@ fn Locale.check_signs(self, field: Str, pattern: Pattern, extras: [Frame]) fails
 
 // Returns what's wrong with writing this around a number that isn't negative.
 fn Locale.problem_with(self, frame: Frame) -> Problem? {
-  if frame.looks_negative() { return :looks_negative }
+  if @looks_like_debt(frame) { return :looks_negative }
   if @starts_fraction(frame) { return :starts_fraction }
   none
+}
+
+fn Locale.looks_like_debt(self, frame: Frame) -> Bool {
+  frame.looks_negative() or frame.has_as_sign(look_of(@description.minus))
 }
 
 fn Locale.starts_fraction(self, frame: Frame) -> Bool {
