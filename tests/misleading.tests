@@ -197,3 +197,11 @@ test "a credit can't have the locale's own minus, or be in parentheses" {
   expect verdict(thousands("▲0K", triangle)) == "short_forms 3 looks_negative"
   expect verdict(triangle) == "accepted"
 }
+
+test "a debt can't look like a whole amount" {
+  whole_francs = Description { currency_pattern: "¤0'.–'" }
+  accounting_pattern = each("¤0;¤0'.–'", "¤0'.';¤0'.'-", "¤0;¤0',-'", "¤0;¤0'.'")
+  expect verdict(Description { ..whole_francs, accounting_pattern }) == "accounting_pattern no_sign"
+  expect verdict(Description { currency_pattern: each("¤0'.–';-¤0'.–'", "¤0'.–';¤0'.–'-") })
+    == "accepted"
+}
