@@ -67,3 +67,30 @@ test "no text makes a credit read as a debt" {
 test "letters are accepted in every place" {
   expect credits_with("x") == ["x5", "x$x5", "x5", "5x", "x$5x", "5x", "x5", "x5"]
 }
+
+// Writes -5 with `text` as its only sign, both with and without a point after the digits.
+fn debts_with(text: Str) -> List<Text> {
+  debt = Number.of_int(-5)
+  patterns = ["0;'{text}'0", "0;0'{text}'", "0'.';0'.{text}'"]
+  with_minus = ["0", "0;0-", "0'.';0'.'-"].map(plain_pattern => {
+    Description { ..base, minus: text, plain_pattern }
+  })
+
+  (patterns.map(plain_pattern => Description { ..base, plain_pattern }) + with_minus).filter_map(
+    description => written(description, debt, debt, Options {})
+  )
+}
+
+// Whether there's nothing to it but the digit, points, and the dash that stands for no cents.
+fn reads_as_credit(text: Str) -> Bool {
+  text.replace(" ", "").replace("5.–", "5").replace(".", "") == "5"
+}
+
+test "no text lets a debt read as a credit" {
+  for text in short_texts() { expect debts_with(text).filter(reads_as_credit) == [] }
+}
+
+test "a dash or a letter can mark a debt" {
+  expect debts_with("–") == ["–5", "5–", "–5", "5–"]
+  expect debts_with("x") == ["x5", "5x", "5.x", "x5", "5x", "5.x"]
+}
