@@ -70,8 +70,11 @@ fn Locale.check_signs(self, field: Str, pattern: Pattern, extras: [Frame]) fails
   if negative.looks_negative() { return }
 
   // Any other way to mark a debt, such as "5 CR" or "▲5", needs a character that no credit has.
+  // Any credit might have a plus, or end as "5.–" does.
   has_own_mark = (negative.before + negative.after).chars.any(char => {
-    char != '+' and not credits.any(one => one.has(char)) and not extras.any(one => one.has(char))
+    char is not '+' | '.' | ',' | '-'
+      and not credits.any(one => one.has(char))
+      and not extras.any(one => one.has(char))
   })
 
   if not has_own_mark { refuse(field, :no_sign) }
