@@ -205,3 +205,9 @@ test "a debt can't look like a whole amount" {
   expect verdict(Description { currency_pattern: each("¤0'.–';-¤0'.–'", "¤0'.–';¤0'.–'-") })
     == "accepted"
 }
+
+test "a point only ends an abbreviation if it touches the letter" {
+  expect verdict(Description { approximately: "ca ." }) == "approximately starts_fraction"
+  expect verdict(Description { currency_pattern: "US¤'.'0" }) == "currency_pattern starts_fraction"
+  expect verdict(Description { approximately: each("ca. ", "so ca.", "هـ\u{200d}.") }) == "accepted"
+}
