@@ -64,6 +64,15 @@ test "no text makes a credit read as a debt" {
   for text in short_texts() { expect credits_with(text).filter(reads_as_debt) == [] }
 }
 
+// "x.5" is an abbreviation and a 5.
+fn reads_as_fraction(text: Str) -> Bool { text.contains(".5") and not text.contains("x.5") }
+
+test "no text makes a whole number read as a fraction" {
+  for text in short_texts() {
+    expect (credits_with(text) + debts_with(text)).filter(reads_as_fraction) == []
+  }
+}
+
 test "letters are accepted in every place" {
   expect credits_with("x") == ["x5", "x$x5", "x5", "5x", "x$5x", "5x", "x5", "x5"]
 }
