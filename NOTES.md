@@ -33,6 +33,6 @@
 - A description is also refused if it could change the digits that a reader sees. That's when a mark, a pattern's text or a short form has a digit of any script, a right-to-left override, a line break or a control character other than a tab, or when a decimal or group separator has a direction mark.
 - Nothing that's written around a positive number may look like a minus. That's a dash or the locale's own minus at either end of the text before or after the digits (but "5.–" and "5,-" are allowed), or a parenthesis that opens before them and isn't closed there.
 - A negative pattern needs such a dash or parenthesis, or else a character that isn't a plus, a point, a comma or a dash, and isn't in the positive patterns, the short forms or the mark for approximately. Moving the currency's symbol isn't enough.
-- A decimal separator can't come just before the digits, unless it follows a letter, as in "ca.5". The mark for approximately can't look like a short form that comes before the digits.
+- A decimal separator can't come just before the digits, unless it touches a letter, as in "ca.5". The mark for approximately can't look like a short form that comes before the digits.
 - A table of short forms may be in any order. It's refused if a magnitude is repeated, a wording is invisible, or wordings that look the same stand for two powers of ten. A row with no wording, such as "0", writes numbers in full.
 - A description in JSON is refused if it has an unknown field.

@@ -25,6 +25,11 @@ pub fn is_visible(char: Char) -> Bool {
     and char != '\u{2800}'
 }
 
+// Whether it keeps its neighbors apart, as a space does and a direction mark doesn't.
+pub fn is_gap(char: Char) -> Bool {
+  char.is_space() or (not is_visible(char) and unicode.char_width(char) > 0)
+}
+
 // Whether it could be taken for a minus. Unicode counts wavy lines as dashes, but readers don't.
 fn is_dash(char: Char) -> Bool {
   char is '−' | '˗' | '➖'

@@ -2,9 +2,19 @@
 
 part of locale
 
-// What a reader sees before and after the digits, as `look_of` gives it. A currency's symbol is
-// left out, since it may be empty, and moving it doesn't make an amount look like a debt.
-data Frame { before: Text, after: Text = "" }
+// What a reader sees before and after the digits, as `look_of` gives it. `last_word` is the end of
+// `before` that had no gap in it.
+data Frame { before: Text, last_word: Text, after: Text }
+
+fn Frame.new(before: Str, after: Str = "") -> Frame {
+  (shown, _) = unicode.split_suffix_where(before, char => not is_visible(char))
+  (_, last_word) = unicode.split_suffix_where(shown, char => not is_gap(char))
+  Frame { before: look_of(before), last_word: look_of(last_word), after: look_of(after) }
+}
+
+fn Frame.looks_like(self, other: Frame) -> Bool {
+  @before == other.before and @after == other.after
+}
 
 // Whether it has a dash where a minus could be, or opens an accountant's parenthesis.
 fn Frame.looks_negative(self) -> Bool { @has_as_sign("-") or leaves_parenthesis_open(@before) }
@@ -29,23 +39,23 @@ fn leaves_parenthesis_open(text: Str) -> Bool {
 
 // Whether 5 would look like .5. After a letter, as in "ca.5", a point ends an abbreviation.
 fn Frame.starts_fraction(self, decimal: Str) -> Bool {
-  @before.strip_suffix(decimal) is some(rest)
-    and not (rest.chars.last() is some(char) and unicode.category(char).label[0] is 'L' | 'M')
+  ends_abbreviation = @last_word.strip_suffix(decimal) is some(rest)
+    and rest.chars.last() is some(char)
+    and unicode.category(char).label[0] is 'L' | 'M'
+  @before.ends_with(decimal) and not ends_abbreviation
 }
 
 fn Frame.has(self, char: Char) -> Bool { @before.chars.has(char) or @after.chars.has(char) }
 
 fn Locale.check_frames(self) fails InvalidLocale {
-  approximately = Frame { before: look_of(@description.approximately) }
+  approximately = Frame(@description.approximately)
   if @problem_with(approximately) is some(problem) { refuse("approximately", problem) }
-  if @looks_like_debt(Frame { before: look_of(@description.plus) }) {
-    refuse("plus", :looks_negative)
-  }
+  if @looks_like_debt(Frame(@description.plus)) { refuse("plus", :looks_negative) }
 
   // These can be added to a number in any style.
   var extras: List<Frame> = [approximately]
   for row in @short_forms.rows {
-    word = Frame { before: look_of(row.prefix), after: look_of(row.suffix) }
+    word = Frame(row.prefix, row.suffix)
     if @looks_like_debt(word) { refuse_row(row.magnitude, :looks_negative) }
     if @starts_fraction(word) { refuse_row(row.magnitude, :starts_fraction) }
     if word.before == approximately.before { refuse("approximately", :same_as("short_forms")) }
@@ -61,7 +71,7 @@ fn Locale.check_frames(self) fails InvalidLocale {
 fn Locale.check_signs(self, field: Str, pattern: Pattern, extras: [Frame]) fails InvalidLocale {
   negative = @frame_of(pattern.negative)
   credits = [@frame_of(pattern.unsigned), @frame_of(pattern.positive)]
-  if credits.has(negative) { refuse(field, :no_sign) }
+  if credits.any(credit => credit.looks_like(negative)) { refuse(field, :no_sign) }
   for credit in credits {
     if @problem_with(credit) is some(problem) { refuse(field, problem) }
   }
@@ -97,10 +107,12 @@ fn Locale.starts_fraction(self, frame: Frame) -> Bool {
 }
 
 fn Locale.frame_of(self, affixes: Affixes) -> Frame {
-  Frame { before: @look_of_tokens(affixes.prefix), after: @look_of_tokens(affixes.suffix) }
+  Frame(@sketch(affixes.prefix), @sketch(affixes.suffix))
 }
 
-fn Locale.look_of_tokens(self, tokens: [Token]) -> Text {
+// A currency's symbol is left blank, since it may be empty, and moving it doesn't make an amount
+// look like a debt.
+fn Locale.sketch(self, tokens: [Token]) -> Text {
   var text = ""
   for token in tokens {
     match token {
@@ -108,9 +120,9 @@ fn Locale.look_of_tokens(self, tokens: [Token]) -> Text {
       :minus => text.add(@description.minus)
       :plus => text.add(@description.plus)
       :percent => text.add(@description.percent)
-      :currency => {}
+      :currency => text.push(' ')
     }
   }
 
-  look_of(text)
+  text
 }

@@ -5,7 +5,7 @@ part formatting, frames, ranges, written, proofs/stray_digits
 import json { Json }
 import unicode
 import ./appearance {
-  disturbs_digits, is_direction_mark, is_visible, look_as_digit, look_of, reads_as_digit,
+  disturbs_digits, is_direction_mark, is_gap, is_visible, look_as_digit, look_of, reads_as_digit,
 }
 import ./figure { Figure, Rules }
 import ./formatted { Formatted, PartKind }
