@@ -211,3 +211,21 @@ test "a point only ends an abbreviation if it touches the letter" {
   expect verdict(Description { currency_pattern: "US¤'.'0" }) == "currency_pattern starts_fraction"
   expect verdict(Description { approximately: each("ca. ", "so ca.", "هـ\u{200d}.") }) == "accepted"
 }
+
+fn between_ends(range_separator: Text) -> Text { verdict(Description { range_separator }) }
+
+test between_ends {
+  " to -"              => "range_separator looks_negative"
+  "–-"                 => "range_separator looks_negative"
+  " -"                 => "range_separator looks_negative"
+  "- "                 => "range_separator looks_negative"
+  "\u{200e} -\u{200e}" => "range_separator looks_negative"
+  " to ("              => "range_separator looks_negative"
+  " to ."              => "range_separator starts_fraction"
+  ". ."                => "range_separator starts_fraction"
+  "\u{2009}–\u{2009}"  => "accepted"
+  "\u{2060}–"          => "accepted"
+  " -> "               => "accepted"
+  " ... "              => "accepted"
+  "부터 "              => "accepted"
+}
