@@ -103,3 +103,24 @@ test "a dash or a letter can mark a debt" {
   expect debts_with("–") == ["–5", "5–", "–5", "5–"]
   expect debts_with("x") == ["x5", "5x", "5.x", "x5", "5x", "5.x"]
 }
+
+// A dash joins two numbers if it's alone and as near to one as to the other. Two or three points
+// join them too.
+fn reads_as_range(text: Str) -> Bool {
+  between = text[1..text.size - 1]
+  is_even = between.starts_with(" ") == between.ends_with(" ")
+  if is_even and between.trim() is "–" | ".." | "..." { return true }
+
+  // Otherwise a reader may take any of it to belong to either number.
+  not reads_as_debt("{between}5")
+    and not reads_as_fraction("{between}5")
+    and not reads_as_debt("5{between}")
+}
+
+test "no separator changes how a range's ends are read" {
+  for range_separator in short_texts() {
+    description = Description { ..base, range_separator }
+    text = written(description, Number.of_int(3), five, Options {}) else continue
+    expect reads_as_range(text)
+  }
+}
