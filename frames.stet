@@ -52,6 +52,11 @@ fn Locale.check_frames(self) fails InvalidLocale {
   if @problem_with(approximately) is some(problem) { refuse("approximately", problem) }
   if @looks_like_debt(Frame(@description.plus)) { refuse("plus", :looks_negative) }
 
+  separator = @description.range_separator
+  if not joins_evenly(separator) and @problem_with(Frame(separator)) is some(problem) {
+    refuse("range_separator", problem)
+  }
+
   // These can be added to a number in any style.
   var extras: List<Frame> = [approximately]
   for row in @short_forms.rows {
@@ -66,6 +71,16 @@ fn Locale.check_frames(self) fails InvalidLocale {
   @check_signs("percent_pattern", @percent, extras)
   @check_signs("currency_pattern", @currency, extras)
   @check_signs("accounting_pattern", @accounting, extras)
+}
+
+// Whether it's a dash, an arrow or an ellipsis that's as near to one end of a range as to the
+// other. A reader could take any other dash or point for part of a number, as in "3 -5".
+fn joins_evenly(separator: Str) -> Bool {
+  (before, rest) = unicode.split_prefix_where(separator, char => not is_visible(char))
+  (mark, after) = unicode.split_suffix_where(rest, char => not is_visible(char))
+  look_of(mark) is "-" | "->" | ".." | "..."
+    and not mark.chars.any(is_gap)
+    and before.chars.any(is_gap) == after.chars.any(is_gap)
 }
 
 fn Locale.check_signs(self, field: Str, pattern: Pattern, extras: [Frame]) fails InvalidLocale {
