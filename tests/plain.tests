@@ -57,3 +57,16 @@ test signs {
   :except_zero => "-1 0 0 0 +1"
   :hidden      => "1 0 0 0 1"
 }
+
+fn with_plus(plain_pattern: Str) -> Text {
+  formatted("5", Options { sign: :always }, Description { plain_pattern }).text
+}
+
+// ICU 72 gives the same.
+test with_plus {
+  "+0"     => "+5"
+  "+0;(0)" => "+5"
+  "+0;-0"  => "+5"
+  "0+"     => "5+"
+  "0;0-"   => "5+"
+}
