@@ -17,6 +17,13 @@ test signs_of {
   "0 Mio."   => "n Mio. | <minus>n Mio. | <plus>n Mio."
 }
 
+test "a number with a plus has just one, and no minus" {
+  positive = each("0", "+0", "0+", "¤0", "+¤0", "¤+0", "0 x")
+  negative = each("", ";-0", ";0-", ";(0)", ";¤-0", ";0 CR")
+  affixes = Pattern.parse(positive + negative).positive
+  expect affixes.count(:plus) == 1 and affixes.count(:minus) == 0
+}
+
 fn unsigned_of(text: Str) -> Text { Pattern.parse(text).unsigned.sketch() }
 
 test unsigned_of {
