@@ -23,7 +23,7 @@
 - Four digits of a compact number aren't grouped, so it's 1000T but 10,000T.
 - A compact amount is the short form inside the currency pattern.
 - A currency's symbol gets a no-break space where a letter or a punctuation mark would touch the number, as in CHF 5.00.
-- A plus sign goes where the pattern's minus does, or first if it has none.
+- A plus sign goes where the pattern's minus does, or first if it has none. A positive pattern that already has a plus gets no other.
 - A range's ends are rounded separately, and written in the order given, even if the first is larger.
 - If a range's ends round to the same number, it's written once. The locale's `approximately` mark comes before it, unless the ends were exactly equal. Ends that differ only in a hidden sign are both written, as in 5–5.
 - Each end of a range keeps its own sign and short form. If neither has a sign, the symbol and its spaces are written once, unless they're a single character: 3–5 € but $3 – $5. The separator gets spaces if either end has its own sign, symbol or short form, unless it already has one on either side.

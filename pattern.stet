@@ -41,7 +41,9 @@ pub fn Pattern.parse(text: Str) -> Pattern fails InvalidPattern {
 
   // As CLDR specifies, the second half only gives the affixes, and a plus goes where its minus is.
   negative = halves.get(1)?.affixes else first.affixes.after(:minus)
-  positive = if negative.count(:minus) > 0 {
+  positive = if first.affixes.count(:plus) > 0 {
+    first.affixes
+  } else if negative.count(:minus) > 0 {
     negative.with_plus_for_minus()
   } else {
     first.affixes.after(:plus)
