@@ -56,6 +56,11 @@ test "a pattern that can't be followed is refused" {
   ) fails :malformed_digits
 }
 
+// In CLDR, it means that a whole number keeps its decimal separator.
+test "a point with no places after it isn't dropped" {
+  expect Pattern.parse(each("0.", "#,##0. ¤", "0.K")) fails :malformed_digits
+}
+
 test "no pattern panics" (picks: [u8]) {
   alphabet = "#0,.;'-¤x".char_list()
   text = Text.from_chars(picks.map(pick => alphabet[Int(pick) % alphabet.size]))
