@@ -61,6 +61,35 @@ test "a point with no places after it isn't dropped" {
   expect Pattern.parse(each("0.", "#,##0. ¤", "0.K")) fails :malformed_digits
 }
 
+// Writes a layout as a pattern's digits, with `width` of them before the point.
+fn Layout.written(self, width: Int) -> Text {
+  var text = "0".repeat(@min_integer_digits).pad_start(width, '#')
+  if @groups is some(sizes) {
+    text.insert(width - sizes.first, ",")
+    if sizes.later != sizes.first { text.insert(width - sizes.first - sizes.later, ",") }
+  }
+
+  if @max_places == 0 { return text }
+  text + "." + "0".repeat(@min_places).pad_end(@max_places, '#')
+}
+
+test "every short run of digits is refused, or can be written back from its layout" {
+  var texts: List<Text> = [""]
+  for _ in 0..7 {
+    texts = texts.flat_map(text => "#0,.".char_list().map(char => "{text}{char}"))
+    for text in texts {
+      layout = (Pattern.parse(text) catch _ { continue }).layout
+      (integer, _) = text.cut('.')
+      written = layout.written(integer.size - integer.count(","))
+
+      // As in CLDR, only the last two commas count, and the first of those can go without saying.
+      expect written.replace(",", "") == text.replace(",", "")
+      expect written.has(',') == text.has(',')
+      expect text.ends_with(written[written.find_or_end(',')..])
+    }
+  }
+}
+
 test "no pattern panics" (picks: [u8]) {
   alphabet = "#0,.;'-¤x".char_list()
   text = Text.from_chars(picks.map(pick => alphabet[Int(pick) % alphabet.size]))
