@@ -66,7 +66,7 @@ fn main() {
 }
 ```
 
-- **Patterns** are CLDR's. `#,##,##0.0#` gives the group sizes and the least and most places, and `¤`, `%`, `-` and `+` stand for the symbols. A negative form may follow a semicolon, as in `¤#,##0.00;(¤#,##0.00)`. Text in single quotes is literal. A pattern with an exponent, a rounding increment, `@`, `*`, `‰` or `¤¤` is refused.
+- **Patterns** are CLDR's. `#,##,##0.0#` gives the group sizes and the least and most places, and `¤`, `%`, `-` and `+` stand for the symbols. A negative form may follow a semicolon, as in `¤#,##0.00;(¤#,##0.00)`. Text in single quotes is literal. A pattern with an exponent, a rounding increment, a point without a digit on each side, `@`, `*`, `‰` or `¤¤` is refused.
 - **A short form** is used from 10^`magnitude` until the next one. Its zeros are the digits that 10^`magnitude` keeps, so 10 with `00 mil M` writes 10^10 as 10 mil M. It has one wording, with no plural forms.
 
 A description that could show a reader another number is refused. Examples are a pattern or a short form with a digit in its text, an invisible decimal separator, `0K` and `0 K` for different powers, "." as the range separator, and the pattern `-0;0`. NOTES.md has the rules. They can't tell what a word means, so `0M` for thousands is accepted, and they don't know every pair of characters that look alike. A currency's symbol isn't checked, and is written as you give it.

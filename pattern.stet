@@ -141,6 +141,9 @@ fn parse_affix(items: [Item]) -> List<Token> fails InvalidPattern {
 
 fn parse_layout(digits: Str) -> Layout? {
   (integer, after_point) = digits.cut('.')
+
+  // In CLDR, "0." writes 5 as "5.", which isn't supported.
+  if after_point == "" { return none }
   fraction = after_point else ""
   runs = integer.split(',').list()
   if runs.any(run => run.is_empty()) or runs.join("").contains("0#") { return none }
