@@ -1,0 +1,24 @@
+// Descriptions can come from outside, so the time to check one has to stay in step with its size.
+
+import numberformat { Description, Locale, Number, Options, ShortForm }
+
+// Each row has a word of its own.
+fn many_short_forms(count: Int) -> List<ShortForm> {
+  List.filled_by(count, at => {
+    word = Char.of(u32(0x4e00 + at)) else panic("it's a Chinese character")
+    ShortForm { magnitude: u16(at + 3), pattern: "0{word}" }
+  })
+}
+
+test "a long separator isn't read again for each short form" {
+  decimal = "é".repeat(100_000)
+  locale = Locale(Description { decimal, short_forms: many_short_forms(20_000) })
+  expect locale.format(Number.of_int(1000), Options { is_compact: true }).text == "1一"
+}
+
+test "a long positive pattern isn't searched again for each character of the negative one" {
+  credit = "a".repeat(200_000) + "b"
+  debt = "b".repeat(200_000) + "c"
+  locale = Locale(Description { plain_pattern: "0{credit};0{debt}" })
+  expect locale.format(Number.of_int(-5)).text == "5{debt}"
+}
