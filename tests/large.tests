@@ -22,3 +22,34 @@ test "a long positive pattern isn't searched again for each character of the neg
   locale = Locale(Description { plain_pattern: "0{credit};0{debt}" })
   expect locale.format(Number.of_int(-5)).text == "5{debt}"
 }
+
+// The texts only differ at their ends, and aren't ASCII, which is slowest to compare and to search.
+fn long(ending: Str) -> Text { "é".repeat(50_000) + ending }
+
+fn long_pattern(symbol: Str) -> Text {
+  "{long("x")}{symbol}#,##0{long("y")};{long("x")}{symbol}0{"y".repeat(50_000)}z"
+}
+
+// Any work that's repeated, for one text's characters or for the rows, runs into the limit on
+// steps.
+test "a description with everything long at once is checked and used" {
+  description = Description {
+    decimal: long("a"),
+    group: long("b"),
+    minus: long("c"),
+    plus: long("d"),
+    percent: long("e"),
+    range_separator: long("f"),
+    approximately: long("g"),
+    currency_decimal: long("h"),
+    currency_group: long("i"),
+    plain_pattern: long_pattern(""),
+    percent_pattern: long_pattern("%"),
+    currency_pattern: long_pattern("¤"),
+    accounting_pattern: long_pattern("¤"),
+    short_forms: many_short_forms(20_000) + [ShortForm { magnitude: 30_000, pattern: long("j0") }],
+  }
+
+  result = Locale(description).format_range(Number.of_int(3), Number.of_int(5))
+  expect result.text == "{long("x")}3{long("f")}5{long("y")}"
+}
