@@ -45,32 +45,55 @@ fn Frame.starts_fraction(self, decimal: Str) -> Bool {
   @before.ends_with(decimal) and not ends_abbreviation
 }
 
-fn Frame.has(self, char: Char) -> Bool { @before.chars.has(char) or @after.chars.has(char) }
+fn Frame.chars(self) -> List<Char> { @before.char_list() + @after.char_list() }
+
+// The looks of the locale's marks that give a number another sign or size.
+data Cues { minus: Text, decimals: List<Text> }
+
+// Returns what's wrong with writing this around a number that isn't negative.
+fn Cues.problem_with(self, frame: Frame) -> Problem? {
+  if @looks_like_debt(frame) { return :looks_negative }
+  if @starts_fraction(frame) { return :starts_fraction }
+  none
+}
+
+fn Cues.looks_like_debt(self, frame: Frame) -> Bool {
+  frame.looks_negative() or frame.has_as_sign(@minus)
+}
+
+fn Cues.starts_fraction(self, frame: Frame) -> Bool {
+  @decimals.any(decimal => frame.starts_fraction(decimal))
+}
 
 fn Locale.check_frames(self) fails InvalidLocale {
+  cues = Cues {
+    minus: look_of(@description.minus),
+    decimals: [look_of(@separators.decimal), look_of(@money_separators.decimal)],
+  }
+
   approximately = Frame(@description.approximately)
-  if @problem_with(approximately) is some(problem) { refuse("approximately", problem) }
-  if @looks_like_debt(Frame(@description.plus)) { refuse("plus", :looks_negative) }
+  if cues.problem_with(approximately) is some(problem) { refuse("approximately", problem) }
+  if cues.looks_like_debt(Frame(@description.plus)) { refuse("plus", :looks_negative) }
 
   separator = @description.range_separator
-  if not joins_evenly(separator) and @problem_with(Frame(separator)) is some(problem) {
+  if not joins_evenly(separator) and cues.problem_with(Frame(separator)) is some(problem) {
     refuse("range_separator", problem)
   }
 
-  // These can be added to a number in any style.
-  var extras: List<Frame> = [approximately]
+  // What a credit might have in any style: a plus, the end of "5.–", that mark or a short form.
+  var neutral = Set.of("+.,-".char_list() + approximately.chars())
   for row in @short_forms.rows {
     word = Frame(row.prefix, row.suffix)
-    if @looks_like_debt(word) { refuse_row(row.magnitude, :looks_negative) }
-    if @starts_fraction(word) { refuse_row(row.magnitude, :starts_fraction) }
+    if cues.looks_like_debt(word) { refuse_row(row.magnitude, :looks_negative) }
+    if cues.starts_fraction(word) { refuse_row(row.magnitude, :starts_fraction) }
     if word.before == approximately.before { refuse("approximately", :same_as("short_forms")) }
-    extras.push(word)
+    neutral.extend(word.chars())
   }
 
-  @check_signs("plain_pattern", @plain, extras)
-  @check_signs("percent_pattern", @percent, extras)
-  @check_signs("currency_pattern", @currency, extras)
-  @check_signs("accounting_pattern", @accounting, extras)
+  @check_signs("plain_pattern", @plain, cues, neutral)
+  @check_signs("percent_pattern", @percent, cues, neutral)
+  @check_signs("currency_pattern", @currency, cues, neutral)
+  @check_signs("accounting_pattern", @accounting, cues, neutral)
 }
 
 // Whether it's a dash, an arrow or an ellipsis that's as near to one end of a range as to the
@@ -83,42 +106,22 @@ fn joins_evenly(separator: Str) -> Bool {
     and before.chars.any(is_gap) == after.chars.any(is_gap)
 }
 
-fn Locale.check_signs(self, field: Str, pattern: Pattern, extras: [Frame]) fails InvalidLocale {
+fn Locale.check_signs(self, field: Str, pattern: Pattern, cues: Cues, neutral: Set<Char>)
+    fails InvalidLocale {
   negative = @frame_of(pattern.negative)
   credits = [@frame_of(pattern.unsigned), @frame_of(pattern.positive)]
   if credits.any(credit => credit.looks_like(negative)) { refuse(field, :no_sign) }
   for credit in credits {
-    if @problem_with(credit) is some(problem) { refuse(field, problem) }
+    if cues.problem_with(credit) is some(problem) { refuse(field, problem) }
   }
 
-  if @starts_fraction(negative) { refuse(field, :starts_fraction) }
+  if cues.starts_fraction(negative) { refuse(field, :starts_fraction) }
   if negative.looks_negative() { return }
 
   // Any other way to mark a debt, such as "5 CR" or "▲5", needs a character that no credit has.
-  // Any credit might have a plus, or end as "5.–" does.
-  has_own_mark = (negative.before + negative.after).chars.any(char => {
-    char is not '+' | '.' | ',' | '-'
-      and not credits.any(one => one.has(char))
-      and not extras.any(one => one.has(char))
-  })
-
+  in_credits = Set.of(credits.flat_map(credit => credit.chars()))
+  has_own_mark = negative.chars().any(char => not neutral.has(char) and not in_credits.has(char))
   if not has_own_mark { refuse(field, :no_sign) }
-}
-
-// Returns what's wrong with writing this around a number that isn't negative.
-fn Locale.problem_with(self, frame: Frame) -> Problem? {
-  if @looks_like_debt(frame) { return :looks_negative }
-  if @starts_fraction(frame) { return :starts_fraction }
-  none
-}
-
-fn Locale.looks_like_debt(self, frame: Frame) -> Bool {
-  frame.looks_negative() or frame.has_as_sign(look_of(@description.minus))
-}
-
-fn Locale.starts_fraction(self, frame: Frame) -> Bool {
-  frame.starts_fraction(look_of(@separators.decimal))
-    or frame.starts_fraction(look_of(@money_separators.decimal))
 }
 
 fn Locale.frame_of(self, affixes: Affixes) -> Frame {
