@@ -101,6 +101,8 @@ pub type Locale {
   short_forms: ShortForms,
 }
   claim @digits.size == 10 and not @digits.has(' ') and not @digits.has('\u{a0}')
+  // Otherwise a text could have the right digits for two different numbers.
+  claim are_all_different(@digits)
   // Nothing that it writes beside a number's digits could be read as another digit.
   claim has_no_digit(@description.minus, @digits) and has_no_digit(@description.plus, @digits)
   claim has_no_digit(@description.percent, @digits)
@@ -115,6 +117,16 @@ pub type Locale {
 // Checks all of a description, so that formatting can't fail. It refuses digits, separators and
 // signs that a reader couldn't tell apart.
 pub fn Locale.new(take description: Description) -> Locale fails InvalidLocale {
+  // The digits, marks and separators that it writes are the ones that were described.
+  spec given = old description
+  claim if succeeds {
+    result.description == given
+      and result.digits == given.digits.char_list()
+      and result.separators == Separators { decimal: given.decimal, group: given.group }
+      and result.money_separators.decimal == (given.currency_decimal else given.decimal)
+      and result.money_separators.group == (given.currency_group else given.group)
+  }
+
   digits = read_digits(description.digits)
   check_mark("minus", description.minus, digits)
   check_mark("plus", description.plus, digits)
@@ -159,11 +171,16 @@ fn read_digits(text: Str) -> List<Char> fails InvalidLocale {
     result.size == 10 and not result.has(' ') and not result.has('\u{a0}')
   }
 
+  claim if succeeds { result == text.char_list() and are_all_different(result) }
+
   digits = text.char_list()
   if digits.size != 10 or not digits.all(is_visible) { refuse("digits", :not_ten_digits) }
 
   var looks = List<Char>()
   for at, char in digits {
+    invariant looks.size == at and are_all_different(looks)
+    invariant every i in 0..at { look_as_digit(digits[i]) == looks[i] }
+
     look = look_as_digit(char) else refuse("digits", :not_ten_digits)
 
     // "1234567890" would write 5 as 6.
@@ -212,6 +229,7 @@ fn read_separators(
   group: Str,
   digits: [Char],
 ) -> Separators fails InvalidLocale {
+  claim if succeeds { result.decimal == decimal and result.group == group }
   claim if succeeds { separators_have_no_digit(result, digits) }
 
   decimal_field = "{field_prefix}decimal"

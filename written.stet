@@ -168,6 +168,12 @@ spec fn is_digit_code(code: Int, digits: [Char]) -> Bool {
     and (digits.has(char) or unicode.is_digit(char))
 }
 
+spec fn are_all_different(chars: [Char]) -> Bool {
+  every i in 0..chars.size {
+    every j in 0..i { chars[j] != chars[i] }
+  }
+}
+
 spec fn has_no_digit(text: Str, digits: [Char]) -> Bool {
   every char in text.char_list() { not is_digit_code(Int(char), digits) }
 }
