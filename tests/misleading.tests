@@ -220,6 +220,7 @@ test between_ends {
   " -"                 => "range_separator looks_negative"
   "- "                 => "range_separator looks_negative"
   "\u{200e} -\u{200e}" => "range_separator looks_negative"
+  "\u{2800}-"          => "range_separator looks_negative"
   " to ("              => "range_separator looks_negative"
   " to ."              => "range_separator starts_fraction"
   ". ."                => "range_separator starts_fraction"
