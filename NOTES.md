@@ -6,7 +6,10 @@
 - **Do short forms need plurals?** Here each has one wording. That rules out long forms such as "2 Millionen", and Arabic's separate word for 3 to 10 thousand.
 - **May a number's exponent have a limit?** The spec gives none. `Number.parse` has one that the caller can raise, because "1e9999999999" would otherwise ask for 10 GB.
 - **Should a misleading table be refused even if it's CLDR's?** Here it is. In CLDR 42, the short forms of bn and hi_Latn each have two rows that differ only by a space and stand for different powers, so Bengali would show 10^9 and 10^11 alike. Correct or drop the later row to use them.
-- **Should a currency's symbol be checked?** It isn't, since it comes with the options and `format` doesn't fail. A symbol such as "1" or "-" would mislead a reader.
+- **Should a currency's symbol be checked?** It isn't, since it comes with the options and `format` doesn't fail. A symbol such as "1" or "−" would mislead a reader: 5 comes out as 1 5.00 or −5.00. To check it, making a Currency would have to be able to fail, and a ban on digits would refuse real names such as API3.
+- **Should the digits be protected from right-to-left text?** They aren't, and nor are they in ICU, so rule 4 holds for the text but not always for the screen. With de_ch and the symbol د.إ, 1’234.50 is displayed as 234.50’1. A description can do it alone, by a right-to-left mark in a pattern with ’ for groups, or one in the range separator. The alternative is to put U+2066 and U+2069 around the digits, which would add invisible characters to the text.
+- **Should a description's size be limited?** It isn't. A pattern can repeat a long mark, so 30 KB of JSON can write one number as 200 MB. The alternative is a limit on each text that the caller can raise.
+- **May a numeral that isn't a digit stand beside the number?** It may, for the sake of "5 m²". So the patterns `0²` and `0½` are accepted too, and write 5 as 5² and 5½.
 
 ## Rules that must always hold
 1. The number that I see is my exact value, rounded once, in the way that I asked for.
@@ -27,7 +30,7 @@
 - A range's ends are rounded separately, and written in the order given, even if the first is larger.
 - If a range's ends round to the same number, it's written once. The locale's `approximately` mark comes before it, unless the ends were exactly equal. Ends that differ only in a hidden sign are both written, as in 5–5.
 - Each end of a range keeps its own sign and short form. If neither has a sign, the symbol and its spaces are written once, unless they're a single character: 3–5 € but $3 – $5. The separator gets spaces if either end has its own sign, symbol or short form, unless it already has one on either side.
-- Texts in a description are compared by how they look. Spaces and invisible characters don't count, all straight dashes are alike, and so are variants such as fullwidth forms.
+- Texts in a description are compared by how they look. Spaces, control and format characters, and other invisible ones don't count, all straight dashes are alike, and so are variants such as fullwidth forms.
 - A locale needs ten digits that look different. Each is a letter, a numeral or a picture, and not punctuation, an accent or an operator. One that reads as a number, as ² does, has to stand for that number.
 - A description is refused if a mark is empty, a mark other than a sign or a group separator is invisible, two of its decimal, group and range separators or its plus and minus look the same, or a pattern lacks its symbol or has the wrong one.
 - A description is also refused if it could change the digits that a reader sees. That's when a mark, a pattern's text or a short form has a digit of any script, a right-to-left override, a line break or a control character other than a tab, or when a decimal or group separator has a direction mark.

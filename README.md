@@ -69,10 +69,15 @@ fn main() {
 - **Patterns** are CLDR's. `#,##,##0.0#` gives the group sizes and the least and most places, and `¤`, `%`, `-` and `+` stand for the symbols. A negative form may follow a semicolon, as in `¤#,##0.00;(¤#,##0.00)`. Text in single quotes is literal. A pattern with an exponent, a rounding increment, a point without a digit on each side, `@`, `*`, `‰` or `¤¤` is refused.
 - **A short form** is used from 10^`magnitude` until the next one. Its zeros are the digits that 10^`magnitude` keeps, so 10 with `00 mil M` writes 10^10 as 10 mil M. It has one wording, with no plural forms.
 
-A description that could show a reader another number is refused. Examples are a pattern or a short form with a digit in its text, an invisible decimal separator, `0K` and `0 K` for different powers, "." as the range separator, and the pattern `-0;0`. NOTES.md has the rules. They can't tell what a word means, so `0M` for thousands is accepted, and they don't know every pair of characters that look alike. A currency's symbol isn't checked, and is written as you give it.
+A description is checked for ways in which it could show a reader another number, and refused if it has one. Examples are a pattern or a short form with a digit in its text, an invisible decimal separator, `0K` and `0 K` for different powers, "." or " -" as the range separator, and the pattern `-0;0`. NOTES.md has the rules. They can't tell what a word means, so `0M` for thousands is accepted, and they don't know every pair of characters that look alike. They let numerals such as ² and ½ stand beside the digits. A currency's symbol isn't checked, and is written as you give it.
+
+## What's left to you
+- **Right-to-left text.** The result has no marks to protect it from the text around it. In a right-to-left paragraph, or after a right-to-left symbol or mark, 1’234 is displayed as 234’1. The same goes for groups that are separated by an ordinary space, but not by a comma, a point or a no-break space.
+- **Sizes.** Nothing limits the places or the padding that you ask for, or the length of a description's texts, and a long mark is written each time that it's used. If those come from someone you don't trust, limit them, or they can use up the memory.
 
 ## What's proved
 These hold for any call that returns. They start from a Number, and from the patterns and short forms as `Locale(…)` read them.
+- A Locale has the digits, marks and separators that you described, and its ten digits are different characters.
 - The digits that are chosen, read with their short form, are the exact value rounded once, with the precision, mode and style of the options. That goes for each end of a range too. Rounding never flips a sign, and moves a value by less than one step, or by at most half of one in the `half_` modes.
 - The short form fits the rounded value. The whole part is never large enough for a later row of the table, as 1000K would be, or too small for its own, as 0.9M would be.
 - The parts of any result join to exactly its text, and none is empty.
@@ -84,7 +89,8 @@ These hold for any call that returns. They start from a Number, and from the pat
 
 ## What's only tested
 - Reading numbers, patterns, short forms and descriptions, and refusing bad ones. Every text of up to six characters from a small alphabet is compared with a plain reader of numbers.
-- That signs, separators and words can be seen and told apart. Awkward descriptions are generated, and in each one that's accepted, a set of numbers and ranges must all look different.
+- That signs, separators and words can be seen and told apart. Awkward descriptions are generated, and in each one that's accepted, a set of numbers and ranges must all look different. Every text of up to four characters from a small alphabet is put around a number and between a range's ends, and mustn't change the sign or size that a plain reader finds. Unicode's numerals, marks and invisible characters are tried as digits.
+- That a very long description is checked quickly.
 - Which label each part has, how many zeros pad a number, and which symbols get a no-break space. Numbers and ranges are compared, labels and all, with a model in whole-number arithmetic, and each locale's output is read back to the same number.
 - The ten locales, against texts from ICU 72.
 - That formatting doesn't panic. Some sums and indexes are checked as it runs.
