@@ -80,7 +80,8 @@ fn Locale.check_frames(self) fails InvalidLocale {
     refuse("range_separator", problem)
   }
 
-  // What a credit might have in any style: a plus, the end of "5.–", that mark or a short form.
+  // The characters that a credit might have in any style. They come from a plus, the end of "5.–",
+  // the mark for approximately and the short forms.
   var neutral = Set.of("+.,-".char_list() + approximately.chars())
   for row in @short_forms.rows {
     word = Frame(row.prefix, row.suffix)
