@@ -1,0 +1,89 @@
+// A right-to-left symbol mustn't change the order in which the rest of an amount is displayed.
+
+import locales
+import numberformat { Currency, Description, Formatted, Locale, Number, Options }
+import ./helpers { formatted, labeled }
+
+const dirham = "\u{62f}.\u{625}"
+const afghani = "\u{60b}"
+
+fn price(symbol: Str) -> Options { Options { style: :currency(Currency { symbol }) } }
+
+fn ledger(symbol: Str) -> Options { Options { style: :accounting(Currency { symbol }) } }
+
+fn between(start: Int, end: Int, options: Options, description: Description) -> Formatted {
+  Locale(description).format_range(Number.of_int(start), Number.of_int(end), options)
+}
+
+// Puts ASCII in place of what an editor would hide or reorder.
+fn legible(text: Str) -> Text {
+  text
+    .replace(dirham, "D")
+    .replace(afghani, "A")
+    .replace("\u{2068}", "<")
+    .replace("\u{2069}", ">")
+    .replace("\u{a0}", "_")
+}
+
+fn amount(value: Str, options: Options, description: Description) -> Text {
+  legible(formatted(value, options, description).text)
+}
+
+test amount {
+  "1234.5", price(dirham), locales.de_ch        => "<D>_1’234.50"
+  "-1234.5", price(dirham), locales.de_ch       => "<D>-1’234.50"
+  "-5", ledger(dirham), locales.en_us           => "(<D>_5.00)"
+  "5", price("{dirham}\u{200f}"), locales.en_us => "<D\u{200f}>_5.00"
+}
+
+fn range(start: Int, end: Int, symbol: Str, description: Description) -> Text {
+  legible(between(start, end, price(symbol), description).text)
+}
+
+// The marks don't count toward the length of a symbol that may be shared.
+test range {
+  3, 5, dirham, locales.en_us  => "<D>_3.00–5.00"
+  -3, 5, dirham, locales.en_us => "-<D>_3.00 – <D>_5.00"
+  3, 5, afghani, locales.en_us => "<A>3.00 – <A>5.00"
+  -3, 5, dirham, locales.de_de => "-3,00_<D> – 5,00_<D>"
+}
+
+test "a compact amount's symbol is isolated too" {
+  expect amount("1200", Options { ..price(afghani), is_compact: true }, locales.en_us) == "<A>1.2K"
+}
+
+test "the marks are literal text, and join the literal text beside them" {
+  expect legible(labeled(formatted("1234.5", price(dirham), locales.de_ch)))
+    == "literal[<] symbol[D] literal[>_] integer[1] group[’] integer[234] decimal[.] fraction[50]"
+  expect legible(labeled(formatted("-5", ledger(dirham), locales.en_us)))
+    == "literal[(<] symbol[D] literal[>_] integer[5] decimal[.] fraction[00] literal[)]"
+}
+
+test "a pattern with a direction mark gets no more" {
+  expect amount("5", price(dirham), locales.fa_ir) == "\u{200e}D_۵٫۰۰"
+}
+
+test "a direction mark in a sign doesn't count as the pattern's" {
+  marked_minus = Description { minus: "\u{200e}−" }
+  expect amount("5", price(dirham), marked_minus) == "<D>_5.00"
+  expect amount("-5", price(dirham), marked_minus) == "\u{200e}−<D>_5.00"
+  expect amount("5", Options { ..price(dirham), sign: :always }, Description { plus: "\u{200e}+" })
+    == "\u{200e}+<D>_5.00"
+}
+
+test "a direction mark counts in either half of a pattern, for every sign" {
+  mark = each("\u{61c}", "\u{200e}", "\u{200f}", "\u{202a}", "\u{2066}")
+  currency_pattern = each("{mark}¤0;-¤0", "¤0{mark};-¤0", "¤0;{mark}-¤0", "¤0;(¤0)'{mark}'")
+  options = Options { ..price(dirham), sign: each(:negative, :always) }
+  expect not amount(each("5", "-5"), options, Description { currency_pattern }).has('<')
+}
+
+test "only the pattern in use counts" {
+  marked = "\u{200e}¤0"
+  in_currency = Description { currency_pattern: marked, accounting_pattern: "¤0" }
+  in_accounting = Description { currency_pattern: "¤0", accounting_pattern: marked }
+  expect amount("5", price(afghani), in_currency) == "\u{200e}A5.00"
+  expect amount("5", ledger(afghani), in_currency) == "<A>5.00"
+  expect amount("5", price(afghani), in_accounting) == "<A>5.00"
+  expect amount("5", ledger(afghani), in_accounting) == "\u{200e}A5.00"
+}
