@@ -78,9 +78,8 @@ pub fn Locale.format_range(
 
 // As in ICU, one character is repeated and more are shared, so it's $3 – $5 but 3–5 €.
 fn Locale.is_one_character(self, affixes: Affixes, style: Style) -> Bool {
-  claim result
-    == (utf8_chars(@prefix_text(affixes.prefix, style) + @suffix_text(affixes.suffix, style)).size
-      == 1)
+  spec text = @prefix_text(affixes.prefix, style) + @suffix_text(affixes.suffix, style)
+  claim result == (utf8_chars(text).size == if @is_isolated(style) { 3 } else { 1 })
 
   var written = Formatted()
   @write_prefix(edit written, affixes.prefix, style)

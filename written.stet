@@ -27,9 +27,10 @@ spec fn Locale.range_text(self, first: Figure, second: Figure, options: Options)
   unsigned = @pattern_of(options.style).unsigned
   prefix = @prefix_text(unsigned.prefix, options.style)
   suffix = @suffix_text(unsigned.suffix, options.style)
+  marks = if @is_isolated(options.style) { 2 } else { 0 }
   if is_signed(first, options)
       or is_signed(second, options)
-      or utf8_chars(prefix + suffix).size == 1 {
+      or utf8_chars(prefix + suffix).size - marks == 1 {
     return @number_text(first, options) + @separator_text(true) + @number_text(second, options)
   }
 
@@ -104,6 +105,36 @@ spec fn symbol_of(style: Style) -> Str {
   if style is :currency(currency) | :accounting(currency) { currency.symbol } else { "" }
 }
 
+spec fn Locale.symbol_text(self, style: Style) -> [u8] {
+  symbol = symbol_of(style).bytes
+  if @is_isolated(style) { "\u{2068}".bytes + symbol + "\u{2069}".bytes } else { symbol }
+}
+
+// Whether the symbol is right-to-left, and the pattern doesn't arrange the direction itself.
+spec fn Locale.is_isolated(self, style: Style) -> Bool {
+  pattern = @pattern_of(style)
+  has_right_to_left(symbol_of(style))
+    and tokens_have_no_direction(pattern.unsigned.prefix)
+    and tokens_have_no_direction(pattern.unsigned.suffix)
+    and tokens_have_no_direction(pattern.negative.prefix)
+    and tokens_have_no_direction(pattern.negative.suffix)
+}
+
+spec fn has_right_to_left(text: Str) -> Bool {
+  any char in text.char_list() {
+    Int(char) is 0x200f | 0x590..=0x8ff | 0xfb1d..=0xfdff | 0xfe70..=0xfefc | 0x1_0800..=0x1_0fff
+      | 0x1_e800..=0x1_efff
+  }
+}
+
+spec fn tokens_have_no_direction(tokens: [Token]) -> Bool {
+  every token in tokens {
+    if token is :literal(char) {
+      Int(char) is not 0x61c | 0x200e | 0x200f | 0x202a..=0x202e | 0x2066..=0x2069
+    }
+  }
+}
+
 spec fn Locale.prefix_text(self, tokens: [Token], style: Style) -> [u8] {
   has_gap = tokens.last() is some(:currency) and needs_gap_after(symbol_of(style))
   @tokens_text(tokens, style) + if has_gap { "\u{a0}".bytes } else { [] }
@@ -120,7 +151,7 @@ spec fn Locale.tokens_text(self, tokens: [Token], style: Style) -> [u8] {
     :minus => @description.minus.bytes
     :plus => @description.plus.bytes
     :percent => @description.percent.bytes
-    :currency => symbol_of(style).bytes
+    :currency => @symbol_text(style)
   })
 }
 

@@ -2,16 +2,7 @@
 
 import numberformat { Description, Locale, ShortForm }
 import unicode
-
-fn chars_in(category: Str) -> List<Char> {
-  bounds = unicode.category_ranges(category) else panic("that isn't a category")
-  var chars = List<Char>()
-  for range in bounds.chunks(2) {
-    for code in range[0]..=range[1] { chars.push(Char.of(u32(code)) else panic("a surrogate")) }
-  }
-
-  chars
-}
+import ./helpers { chars_in }
 
 fn is_accepted(description: Description) -> Bool {
   _ = Locale(description) catch _ { return false }

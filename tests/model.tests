@@ -31,15 +31,38 @@ const description = Description {
   ],
 }
 
+const dirham = "\u{62f}.\u{625}"
+const afghani = "\u{60b}"
+const right_to_left_symbols: List<Text> = [dirham, afghani]
+const symbols: List<Text> = ["$", "US$", "CHF", dirham, afghani]
+
 // A rounded value in millionths, and the band that it's shown in.
 data Rounded { amount: Int, band: Band }
 
 fn model(millionths: Int, options: Options) -> List<Part> {
-  write_number(round(millionths, options), options)
+  with_isolates(write_number(round(millionths, options), options))
+}
+
+fn range_model(start: Int, end: Int, options: Options) -> List<Part> {
+  with_isolates(write_range(start, end, options))
+}
+
+// The marks go in last, so they can't decide anything else.
+fn with_isolates(parts: [Part]) -> List<Part> {
+  var marked = List<Part>()
+  for part in parts {
+    if part.kind is :symbol and right_to_left_symbols.has(part.text) {
+      marked.extend([literal("\u{2068}"), part, literal("\u{2069}")])
+    } else {
+      marked.push(part)
+    }
+  }
+
+  with_literals_joined(marked)
 }
 
 // Follows the rules for ranges in NOTES.md.
-fn range_model(start: Int, end: Int, options: Options) -> List<Part> {
+fn write_range(start: Int, end: Int, options: Options) -> List<Part> {
   first = round(start, options)
   second = round(end, options)
   if first.amount == second.amount {
@@ -52,9 +75,7 @@ fn range_model(start: Int, end: Int, options: Options) -> List<Part> {
   has_sign = [first, second].any(side => sign_of(side.amount, options.sign) is not :blank)
   symbol_size = with_symbol([], options.style).sum(part => part.text.char_count())
   if has_sign or symbol_size == 1 {
-    return with_literals_joined(
-      write_number(first, options) + spaced_dash + write_number(second, options)
-    )
+    return write_number(first, options) + spaced_dash + write_number(second, options)
   }
 
   separator = if first.band.divisor > 1 or second.band.divisor > 1 { spaced_dash } else { dash }
@@ -183,7 +204,8 @@ fn with_symbol(digits: List<Part>, style: Style) -> List<Part> {
     :plain => digits
     :percent => digits + [Part { kind: :symbol, text: "%" }]
     :currency(currency) | :accounting(currency) => {
-      gap: List<Part> = if currency.symbol == "CHF" { [literal("\u{a0}")] } else { [] }
+      ends_in_letter = currency.symbol == "CHF" or currency.symbol == dirham
+      gap: List<Part> = if ends_in_letter { [literal("\u{a0}")] } else { [] }
       [Part { kind: :symbol, text: currency.symbol }] + gap + digits
     }
   }
@@ -225,7 +247,7 @@ fn some_precision(edit rng: random.Rng) -> Precision {
 }
 
 fn some_options(edit rng: random.Rng) -> Options {
-  currency = Currency { symbol: ["$", "US$", "CHF"][rng.below(3)], places: rng.below(4) }
+  currency = Currency { symbol: symbols[rng.below(symbols.size)], places: rng.below(4) }
   styles: List<Style> = [:plain, :percent, :currency(currency), :accounting(currency)]
   Options {
     style: styles[rng.below(styles.size)],

@@ -2,7 +2,8 @@
 
 import locales
 import numberformat { Currency, Description, Formatted, Locale, Number, Options }
-import ./helpers { formatted, labeled }
+import unicode
+import ./helpers { chars_in, formatted, labeled }
 
 const dirham = "\u{62f}.\u{625}"
 const afghani = "\u{60b}"
@@ -86,4 +87,67 @@ test "only the pattern in use counts" {
   expect amount("5", ledger(afghani), in_currency) == "<A>5.00"
   expect amount("5", price(afghani), in_accounting) == "<A>5.00"
   expect amount("5", ledger(afghani), in_accounting) == "\u{200e}A5.00"
+}
+
+fn makes_right_to_left(code: Int) -> Bool {
+  char = Char.of(u32(code)) else panic("a surrogate")
+  amount("5", price("a{char}b"), locales.en_us).has('<')
+}
+
+test "each range of right-to-left characters has the right ends" {
+  (first, last) = each(
+    (0x590, 0x8ff),
+    (0x200f, 0x200f),
+    (0xfb1d, 0xfdff),
+    (0xfe70, 0xfefc),
+    (0x1_0800, 0x1_0fff),
+    (0x1_e800, 0x1_efff),
+  )
+
+  expect [first - 1, first, last, last + 1].map(makes_right_to_left) == [false, true, true, false]
+}
+
+// A screen lays out what's between U+2068 and U+2069 by itself, and then places it as one neutral
+// character. This returns the line that's left, with a ¤ for each, or none if they don't pair up.
+fn outside_isolates(text: Str) -> Text? {
+  pieces = text.split_text("\u{2068}").list()
+  var line: Text = pieces[0]
+  for piece in pieces[1..] { line.add("¤{try piece.cut_text("\u{2069}").1}") }
+  if line.contains("\u{2069}") { none } else { line }
+}
+
+test "no character of a right-to-left script gets onto the digits' line" {
+  scripts = ["Arabic", "Hebrew", "Syriac", "Thaana", "Nko", "Mandaic", "Adlam", "Hanifi_Rohingya"]
+  swiss = Locale(locales.de_ch)
+  for char in scripts.flat_map(chars_in) {
+    text = swiss.format(Number.parse("1234567.5"), price("a{char}b")).text
+    expect outside_isolates(text) == "¤\u{a0}1’234’567.50"
+  }
+}
+
+test "a screen finds the same line around a right-to-left symbol as around a neutral one" {
+  description = each(
+    locales.en_us, locales.en_in, locales.de_de, locales.de_ch, locales.es_es, locales.fr_fr,
+    locales.nl_nl, locales.tr_tr, locales.ja_jp,
+  )
+
+  for (style, neutral) in [(price(afghani), price("¤")), (ledger(afghani), ledger("¤"))] {
+    expect samples(style, description).map(text => outside_isolates(text) else "unpaired")
+      == samples(neutral, description)
+  }
+}
+
+// Numbers and ranges with every sign, in full and in short.
+fn samples(base: Options, description: Description) -> List<Text> {
+  locale = Locale(description)
+  values = ["-1234567.5", "-3", "0", "5", "5.001", "1234567.5"].map(text => Number.parse(text))
+  var texts = List<Text>()
+  for options in [base, Options { ..base, sign: :always }, Options { ..base, is_compact: true }] {
+    for start in values {
+      texts.push(locale.format(start, options).text)
+      for end in values { texts.push(locale.format_range(start, end, options).text) }
+    }
+  }
+
+  texts
 }
