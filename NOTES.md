@@ -7,7 +7,6 @@
 - **May a number's exponent have a limit?** The spec gives none. `Number.parse` has one that the caller can raise, because "1e9999999999" would otherwise ask for 10 GB.
 - **Should a misleading table be refused even if it's CLDR's?** Here it is. In CLDR 42, the short forms of bn and hi_Latn each have two rows that differ only by a space and stand for different powers, so Bengali would show 10^9 and 10^11 alike. Correct or drop the later row to use them.
 - **Should a currency's symbol be checked?** It isn't, since it comes with the options and `format` doesn't fail. A symbol such as "1" or "−" would mislead a reader: 5 comes out as 1 5.00 or −5.00. To check it, making a Currency would have to be able to fail, and a ban on digits would refuse real names such as API3.
-- **Should the digits be protected from right-to-left text?** They aren't, and nor are they in ICU, so rule 4 holds for the text but not always for the screen. With de_ch and the symbol د.إ, 1’234.50 is displayed as 234.50’1. A description can do it alone, by a right-to-left mark in a pattern with ’ for groups, or one in the range separator. The alternative is to put U+2066 and U+2069 around the digits, which would add invisible characters to the text.
 - **Should a description's size be limited?** It isn't. A pattern can repeat a long mark, so 30 KB of JSON can write one number as 200 MB. The alternative is a limit on each text that the caller can raise.
 - **May a numeral that isn't a digit stand beside the number?** It may, for the sake of "5 m²". So the patterns `0²` and `0½` are accepted too, and write 5 as 5² and 5½.
 
@@ -18,6 +17,7 @@
 4. A locale changes how my number looks, and never which number it is. No digit is lost, added or moved.
 5. A debt never looks like a credit, unless I asked to hide the sign.
 6. A locale description or a number that can't be read is refused with a reason, and never guessed at.
+7. My currency's symbol never changes the order in which digits, signs and a range's ends are displayed, apart from the limits on right-to-left text that README.md gives.
 
 ## Other rules
 - A value's trailing zeros aren't kept: 1.50 is 1.5, and the precision decides how many places are shown.
@@ -26,6 +26,8 @@
 - Four digits of a compact number aren't grouped, so it's 1000T but 10,000T.
 - A compact amount is the short form inside the currency pattern.
 - A currency's symbol gets a no-break space where a letter or a punctuation mark would touch the number, as in CHF 5.00.
+- A symbol is right-to-left if it has U+200F, or any character in U+0590–08FF, U+FB1D–FDFF, U+FE70–FEFC, U+10800–10FFF or U+1E800–1EFFF. The marks around it decide nothing else: the no-break space, and whether a range shares its symbol, go by the symbol without them.
+- The direction marks are U+061C, U+200E, U+200F, U+202A–202E and U+2066–2069. One in either half of the pattern in use leaves the symbol unmarked for every sign. One in the locale's minus or plus doesn't count.
 - A plus sign goes where the pattern's minus does, or first if it has none. A positive pattern that already has a plus gets no other.
 - A range's ends are rounded separately, and written in the order given, even if the first is larger.
 - If a range's ends round to the same number, it's written once. The locale's `approximately` mark comes before it, unless the ends were exactly equal. Ends that differ only in a hidden sign are both written, as in 5–5.

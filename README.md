@@ -46,6 +46,8 @@ The usual precision is the currency's places for money, and otherwise the places
 ## Parts
 A part's `kind` is `integer`, `group`, `decimal`, `fraction`, `minus`, `plus`, `symbol` (a currency's, or the percent sign), `compact`, `range_separator`, `approximately` or `literal`.
 
+A right-to-left symbol, such as the dirham's, is written between the invisible marks U+2068 and U+2069, so that it can't reorder the amount on a screen. They're `literal` text, joined with any beside them, and the `symbol` part is exactly what you gave.
+
 ## Describing a locale
 The module `locales` has en_us, en_in, de_de, de_ch, es_es, fr_fr, nl_nl, tr_tr, ja_jp and fa_ir, with the values of Unicode's CLDR 42. For any other, write a Description, or read one with `Description.from_json`. Marks and patterns that you leave out are those of English, and locale.stet lists them all.
 
@@ -72,7 +74,10 @@ fn main() {
 A description is checked for ways in which it could show a reader another number, and refused if it has one. Examples are a pattern or a short form with a digit in its text, an invisible decimal separator, `0K` and `0 K` for different powers, "." or " -" as the range separator, and the pattern `-0;0`. NOTES.md has the rules. They can't tell what a word means, so `0M` for thousands is accepted, and they don't know every pair of characters that look alike. They let numerals such as ² and ½ stand beside the digits. A currency's symbol isn't checked, and is written as you give it.
 
 ## What's left to you
-- **Right-to-left text.** The result has no marks to protect it from the text around it. In a right-to-left paragraph, or after a right-to-left symbol or mark, 1’234 is displayed as 234’1. The same goes for groups that are separated by an ordinary space, but not by a comma, a point or a no-break space.
+- **Right-to-left text** can make a range's ends swap places on a screen, move a sign, or display 1’234 as 234’1. The same goes for groups that are separated by an ordinary space, but not by a comma, a point or a no-break space. Nothing is added to prevent that in three cases:
+  - The pattern in use has a direction mark in the text of either half, as fa_ir's patterns for money do. That locale arranges the direction itself, so even the symbol gets no marks.
+  - A description has right-to-left text of its own, in its digits, marks, patterns or short forms.
+  - You put the result in a right-to-left paragraph, or after right-to-left text.
 - **Sizes.** Nothing limits the places or the padding that you ask for, or the length of a description's texts, and a long mark is written each time that it's used. If those come from someone you don't trust, limit them, or they can use up the memory.
 
 ## What's proved

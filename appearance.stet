@@ -61,3 +61,9 @@ pub fn disturbs_digits(char: Char) -> Bool {
 pub fn is_direction_mark(char: Char) -> Bool {
   char is '\u{61c}' | '\u{200e}' | '\u{200f}' | '\u{202a}'..='\u{202e}' | '\u{2066}'..='\u{2069}'
 }
+
+// Whether it's the right-to-left mark, or in a block that Unicode keeps for right-to-left scripts.
+pub fn is_right_to_left(char: Char) -> Bool {
+  char is '\u{200f}' | '\u{590}'..='\u{8ff}' | '\u{fb1d}'..='\u{fdff}' | '\u{fe70}'..='\u{fefc}'
+    | '\u{10800}'..='\u{10fff}' | '\u{1e800}'..='\u{1efff}'
+}

@@ -3,6 +3,8 @@
 part of locale
 
 const no_break_space = "\u{a0}"
+const first_strong_isolate = "\u{2068}"
+const pop_isolate = "\u{2069}"
 const no_short_forms = ShortForms.empty()
 
 pub fn Locale.format(self, value: Number, options: Options = Options {}) -> Formatted {
@@ -128,9 +130,28 @@ fn Locale.write_tokens(self, edit out: Formatted, tokens: [Token], style: Style)
       :minus => out.add(:minus, @description.minus)
       :plus => out.add(:plus, @description.plus)
       :percent => out.add(:symbol, @description.percent)
-      :currency => out.add(:symbol, currency_symbol(style))
+      :currency => @write_symbol(edit out, style)
     }
   }
+}
+
+fn Locale.write_symbol(self, edit out: Formatted, style: Style) {
+  claim out.text.bytes == old out.text.bytes + @symbol_text(style)
+  claim out.digit_text() == (old out).digit_text()
+
+  has_marks = @isolates_symbol(style)
+  if has_marks { out.add(:literal, first_strong_isolate) }
+  out.add(:symbol, currency_symbol(style))
+  if has_marks { out.add(:literal, pop_isolate) }
+}
+
+// On a screen, a right-to-left symbol would reverse the groups, signs and range ends that follow
+// it. A pattern with a direction mark arranges the direction itself.
+fn Locale.isolates_symbol(self, style: Style) -> Bool {
+  claim result == @is_isolated(style)
+
+  currency = style.money() else return false
+  currency.symbol.chars.any(is_right_to_left) and not @pattern_for(style).has_direction_mark()
 }
 
 fn Locale.write_figure(

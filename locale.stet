@@ -5,7 +5,8 @@ part formatting, frames, ranges, written, proofs/stray_digits
 import json { Json }
 import unicode
 import ./appearance {
-  disturbs_digits, is_direction_mark, is_gap, is_visible, look_as_digit, look_of, reads_as_digit,
+  disturbs_digits, is_direction_mark, is_gap, is_right_to_left, is_visible, look_as_digit, look_of,
+  reads_as_digit,
 }
 import ./figure { Figure, Rules }
 import ./formatted { Formatted, PartKind }
@@ -101,6 +102,7 @@ pub type Locale {
   short_forms: ShortForms,
 }
   claim @digits.size == 10 and not @digits.has(' ') and not @digits.has('\u{a0}')
+  claim not @digits.has('\u{2068}') and not @digits.has('\u{2069}')
   // Otherwise a text could have the right digits for two different numbers.
   claim are_all_different(@digits)
   // Nothing that it writes beside a number's digits could be read as another digit.
@@ -171,6 +173,7 @@ fn read_digits(text: Str) -> List<Char> fails InvalidLocale {
     result.size == 10 and not result.has(' ') and not result.has('\u{a0}')
   }
 
+  claim if succeeds { not result.has('\u{2068}') and not result.has('\u{2069}') }
   claim if succeeds { result == text.char_list() and are_all_different(result) }
 
   digits = text.char_list()

@@ -1,5 +1,7 @@
 // Reads CLDR number patterns, such as "#,##0.00 ¤;(#,##0.00 ¤)".
 
+import ./appearance { is_direction_mark }
+
 pub type Token = literal(Char) | minus | plus | percent | currency
 
 // What's written before and after the digits.
@@ -67,6 +69,17 @@ pub fn Pattern.has_minus_first(self) -> Bool { @negative == @unsigned.after(:min
 pub fn Pattern.has_minus_before_digits(self) -> Bool {
   @negative == Affixes { ..@unsigned, prefix: @unsigned.prefix + [Token.minus] }
 }
+
+// Whether either half has one in its own text. The locale's signs don't count.
+pub fn Pattern.has_direction_mark(self) -> Bool {
+  @unsigned.has_direction_mark() or @negative.has_direction_mark()
+}
+
+fn Affixes.has_direction_mark(self) -> Bool {
+  @prefix.any(sets_direction) or @suffix.any(sets_direction)
+}
+
+fn sets_direction(token: Token) -> Bool { token is :literal(char) and is_direction_mark(char) }
 
 pub fn Affixes.count(self, wanted: Token) -> Int {
   @prefix.count(token => token == wanted) + @suffix.count(token => token == wanted)

@@ -84,7 +84,10 @@ fn Locale.is_one_character(self, affixes: Affixes, style: Style) -> Bool {
   var written = Formatted()
   @write_prefix(edit written, affixes.prefix, style)
   @write_suffix(edit written, affixes.suffix, style)
-  written.text.char_count() == 1
+
+  // The marks around a right-to-left symbol don't count.
+  marks = if @isolates_symbol(style) { 2 } else { 0 }
+  written.text.char_count() - marks == 1
 }
 
 fn Locale.write_range_separator(self, edit out: Formatted, is_spaced: Bool) {

@@ -55,6 +55,16 @@ proof fn Locale.spaces_show_none(self) {
   @literal_shows_none('\u{a0}')
 }
 
+proof fn Locale.symbol_shows_none(self, style: Style) {
+  require has_no_digit(symbol_of(style), @digits)
+  claim @shows(@symbol_text(style), [])
+
+  @mark_shows_none(symbol_of(style))
+  @literal_shows_none('\u{2068}')
+  @literal_shows_none('\u{2069}')
+  @shows_three("\u{2068}".bytes, symbol_of(style).bytes, [], "\u{2069}".bytes)
+}
+
 proof fn Locale.tokens_show_none(self, tokens: [Token], style: Style) {
   require tokens_have_no_digit(tokens, @digits), has_no_digit(symbol_of(style), @digits)
   claim @shows(@tokens_text(tokens, style), [])
@@ -67,7 +77,7 @@ proof fn Locale.tokens_show_none(self, tokens: [Token], style: Style) {
       :minus => @mark_shows_none(@description.minus)
       :plus => @mark_shows_none(@description.plus)
       :percent => @mark_shows_none(@description.percent)
-      :currency => @mark_shows_none(symbol_of(style))
+      :currency => @symbol_shows_none(style)
     }
 
     @shows_both(@tokens_text(rest, style), [], @tokens_text([last], style), [])
