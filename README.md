@@ -10,7 +10,7 @@ import local/numberformat/locales
 fn main() {
   english = Locale(locales.en_us)
   debt = Number.parse("-1234.565")
-  dollar = Currency { symbol: "$" }
+  dollar = Currency("$")
 
   Console.print(english.format(debt, Options { style: :accounting(dollar) }).text)  // ($1,234.56)
   Console.print(Locale(locales.en_in).format(Number.of_int(12345678)).text)  // 1,23,45,678

@@ -3,7 +3,7 @@
 import ./numberformat { Currency, Locale, Number, Options }
 
 // XTS is the currency code that's reserved for tests.
-const currency = Currency { symbol: "XTS" }
+const currency = Currency("XTS")
 
 fn samples(description: Description) -> List<Text> {
   locale = Locale(description)

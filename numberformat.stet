@@ -2,6 +2,7 @@
 
 pub module
 
+import ./currency
 import ./formatted
 import ./locale
 import ./number
@@ -28,7 +29,8 @@ pub type ShortFormFault = short_forms.ShortFormFault
 // The caller's choices.
 pub type Options = options.Options
 pub type Style = options.Style
-pub type Currency = options.Currency
+pub type Currency = currency.Currency
+pub type InvalidCurrency = currency.InvalidCurrency
 pub type Precision = precision.Precision
 pub type PrecisionCase = precision.PrecisionCase
 pub type SignDisplay = options.SignDisplay

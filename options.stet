@@ -1,9 +1,7 @@
 // What a caller chooses about each number, whatever the locale.
 
+import ./currency { Currency }
 import ./precision { Precision }
-
-// `places` is how many the currency usually has, such as 0 for yen and 3 for Kuwaiti dinars.
-pub data Currency { symbol: Text, places: Size = 2 }
 
 pub type Style =
   | plain

@@ -8,15 +8,11 @@ import unicode
 data Country { name: Text, description: Description, currency: Currency }
 
 const countries: List<Country> = [
-  Country { name: "US", description: locales.en_us, currency: Currency { symbol: "$" } },
-  Country { name: "India", description: locales.en_in, currency: Currency { symbol: "₹" } },
-  Country { name: "Germany", description: locales.de_de, currency: Currency { symbol: "€" } },
-  Country { name: "Netherlands", description: locales.nl_nl, currency: Currency { symbol: "€" } },
-  Country {
-    name: "Japan",
-    description: locales.ja_jp,
-    currency: Currency { symbol: "¥", places: 0 },
-  },
+  Country { name: "US", description: locales.en_us, currency: Currency("$") },
+  Country { name: "India", description: locales.en_in, currency: Currency("₹") },
+  Country { name: "Germany", description: locales.de_de, currency: Currency("€") },
+  Country { name: "Netherlands", description: locales.nl_nl, currency: Currency("€") },
+  Country { name: "Japan", description: locales.ja_jp, currency: Currency("¥", places: 0) },
 ]
 
 fn main() {
@@ -40,7 +36,7 @@ fn report(value: Number) -> Text {
     ])
   }
 
-  price = Options { style: :currency(Currency { symbol: "$" }), is_compact: true }
+  price = Options { style: :currency(Currency("$")), is_compact: true }
   parts = Locale(locales.en_us).format(value, price).parts.map(part => "{part.kind}[{part.text}]")
   unicode.format_table(rows, [:left, :right, :right, :right, :right]) + "\n" + parts.join(" ")
 }

@@ -40,17 +40,17 @@ fn short_with(value: Str, options: Options) -> Text {
 }
 
 test short_with {
-  "999999", Options { rounding: :down }                              => "999K"
-  "999001", Options { rounding: :up }                                => "1M"
-  "-999001", Options { rounding: :floor }                            => "-1M"
-  "-999999", Options { rounding: :ceiling }                          => "-999K"
-  "999940", Options { precision: :places(1, 1) }                     => "999.9K"
-  "999950", Options { precision: :places(1, 1) }                     => "1.0M"
-  "999950", Options { precision: :significant(3, 3) }                => "1.00M"
-  "950000", Options { precision: :significant(1, 1) }                => "1M"
-  "999999", Options { precision: :exact }                            => "999.999K"
-  "9.995", Options { style: :percent }                               => "1K%"
-  "-1250000", Options { style: :currency(Currency { symbol: "$" }) } => "-$1.2M"
+  "999999", Options { rounding: :down }                   => "999K"
+  "999001", Options { rounding: :up }                     => "1M"
+  "-999001", Options { rounding: :floor }                 => "-1M"
+  "-999999", Options { rounding: :ceiling }               => "-999K"
+  "999940", Options { precision: :places(1, 1) }          => "999.9K"
+  "999950", Options { precision: :places(1, 1) }          => "1.0M"
+  "999950", Options { precision: :significant(3, 3) }     => "1.00M"
+  "950000", Options { precision: :significant(1, 1) }     => "1M"
+  "999999", Options { precision: :exact }                 => "999.999K"
+  "9.995", Options { style: :percent }                    => "1K%"
+  "-1250000", Options { style: :currency(Currency("$")) } => "-$1.2M"
 }
 
 test "short forms needn't go by thousands" {

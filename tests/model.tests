@@ -247,7 +247,7 @@ fn some_precision(edit rng: random.Rng) -> Precision {
 }
 
 fn some_options(edit rng: random.Rng) -> Options {
-  currency = Currency { symbol: symbols[rng.below(symbols.size)], places: rng.below(4) }
+  currency = Currency(symbols[rng.below(symbols.size)], places: rng.below(4))
   styles: List<Style> = [:plain, :percent, :currency(currency), :accounting(currency)]
   Options {
     style: styles[rng.below(styles.size)],

@@ -9,7 +9,7 @@ const english = Description {
   ],
 }
 
-const dollar = Currency { symbol: "$", places: 0 }
+const dollar = Currency("$", places: 0)
 
 fn between(
   start: Str,
@@ -23,11 +23,11 @@ fn between(
 fn range(start: Str, end: Str, options: Options) -> Text { between(start, end, options).text }
 
 test range {
-  "3", "5000", Options {}                        => "3–5,000"
-  "5", "3", Options {}                           => "5–3"
-  "3", "5", Options { style: :currency(dollar) } => "$3 – $5"
-  "3", "5", Options { style: :currency(Currency { symbol: "US$" }) } => "US$3.00–5.00"
-  "0.03", "0.05", Options { style: :percent }    => "3% – 5%"
+  "3", "5000", Options {}                                 => "3–5,000"
+  "5", "3", Options {}                                    => "5–3"
+  "3", "5", Options { style: :currency(dollar) }          => "$3 – $5"
+  "3", "5", Options { style: :currency(Currency("US$")) } => "US$3.00–5.00"
+  "0.03", "0.05", Options { style: :percent }             => "3% – 5%"
 }
 
 test "each end keeps its own sign" {
@@ -69,7 +69,7 @@ test "both ends are rounded in the mode that was asked for" {
 }
 
 test "a symbol with a space is shared" {
-  euro = Options { style: :currency(Currency { symbol: "€", places: 0 }) }
+  euro = Options { style: :currency(Currency("€", places: 0)) }
   expect labeled(between("3", "5", euro, Description { currency_pattern: "0 ¤" }))
     == "integer[3] range_separator[–] integer[5] literal[ ] symbol[€]"
 }

@@ -12,7 +12,7 @@ const base = Description {
 }
 
 const five = Number.of_int(5)
-const dollars = Options { style: :currency(Currency { symbol: "$", places: 0 }) }
+const dollars = Options { style: :currency(Currency("$", places: 0)) }
 const compact = Options { is_compact: true }
 
 fn short_texts() -> List<Text> {

@@ -16,7 +16,7 @@ const descriptions: List<Description> = [
   locales.fa_ir,
 ]
 
-const euro = Currency { symbol: "€" }
+const euro = Currency("€")
 const styles: List<Style> = [:plain, :percent, :currency(euro), :accounting(euro)]
 
 fn read_back(result: Formatted, description: Description, options: Options) -> Number {

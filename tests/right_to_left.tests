@@ -8,9 +8,9 @@ import ./helpers { chars_in, formatted, labeled }
 const dirham = "\u{62f}.\u{625}"
 const afghani = "\u{60b}"
 
-fn price(symbol: Str) -> Options { Options { style: :currency(Currency { symbol }) } }
+fn price(symbol: Str) -> Options { Options { style: :currency(Currency(symbol)) } }
 
-fn ledger(symbol: Str) -> Options { Options { style: :accounting(Currency { symbol }) } }
+fn ledger(symbol: Str) -> Options { Options { style: :accounting(Currency(symbol)) } }
 
 fn between(start: Int, end: Int, options: Options, description: Description) -> Formatted {
   Locale(description).format_range(Number.of_int(start), Number.of_int(end), options)

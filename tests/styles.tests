@@ -1,7 +1,7 @@
 import numberformat { Currency, Description, Options }
 import ./helpers { formatted, labeled }
 
-const dollar = Currency { symbol: "$" }
+const dollar = Currency("$")
 const ledger = Description { accounting_pattern: "¤#,##0.00;(¤#,##0.00)" }
 
 fn percent(value: Str) -> Text { formatted(value, Options { style: :percent }).text }
@@ -32,25 +32,25 @@ fn amount(value: Str, currency: Currency) -> Text {
 }
 
 test amount {
-  "1234.5", dollar                              => "$1,234.50"
-  "-0.015", dollar                              => "-$0.02"
-  "1234.5", Currency { symbol: "¥", places: 0 } => "¥1,234"
-  "1.5", Currency { symbol: "KWD", places: 3 }  => "KWD\u{a0}1.500"
-  "5", Currency { symbol: "Rs." }               => "Rs.\u{a0}5.00"
-  "5", Currency { symbol: "US$" }               => "US$5.00"
-  "5", Currency { symbol: "" }                  => "5.00"
-  "5", Currency { symbol: "#-'¤" }              => "#-'¤5.00"
+  "1234.5", dollar                   => "$1,234.50"
+  "-0.015", dollar                   => "-$0.02"
+  "1234.5", Currency("¥", places: 0) => "¥1,234"
+  "1.5", Currency("KWD", places: 3)  => "KWD\u{a0}1.500"
+  "5", Currency("Rs.")               => "Rs.\u{a0}5.00"
+  "5", Currency("US$")               => "US$5.00"
+  "5", Currency("")                  => "5.00"
+  "5", Currency("#-'¤")              => "#-'¤5.00"
 }
 
 test "letters are only spaced where they'd touch the digits" {
-  franc = Options { style: :currency(Currency { symbol: "CHF" }) }
+  franc = Options { style: :currency(Currency("CHF")) }
   expect formatted("5", franc, Description { currency_pattern: "0¤" }).text == "5.00\u{a0}CHF"
   expect formatted("5", franc, Description { currency_pattern: "0 ¤" }).text == "5.00 CHF"
   expect formatted("-5", franc, Description { currency_pattern: "¤ 0;¤-0" }).text == "CHF-5.00"
 }
 
 fn on_each_side(symbol: Text) -> Text {
-  options = Options { style: :currency(Currency { symbol, places: 0 }) }
+  options = Options { style: :currency(Currency(symbol, places: 0)) }
   ["¤0", "0¤"]
     .map(currency_pattern => formatted("5", options, Description { currency_pattern }).text)
     .join("|")

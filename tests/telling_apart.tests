@@ -161,7 +161,7 @@ test "whatever description is accepted, different numbers look different" (seed:
     description = some_description(edit rng)
     locale = Locale(description) catch _ { continue }
     accepted += 1
-    currency = Currency { symbol: ["$", "CHF", ""][rng.below(3)] }
+    currency = Currency(["$", "CHF", ""][rng.below(3)])
     styles: List<Style> = [:plain, :percent, :currency(currency), :accounting(currency)]
     for style in styles {
       options = Options {
