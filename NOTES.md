@@ -6,7 +6,6 @@
 - **Do short forms need plurals?** Here each has one wording. That rules out long forms such as "2 Millionen", and Arabic's separate word for 3 to 10 thousand.
 - **May a number's exponent have a limit?** The spec gives none. `Number.parse` has one that the caller can raise, because "1e9999999999" would otherwise ask for 10 GB.
 - **Should a misleading table be refused even if it's CLDR's?** Here it is. In CLDR 42, the short forms of bn and hi_Latn each have two rows that differ only by a space and stand for different powers, so Bengali would show 10^9 and 10^11 alike. Correct or drop the later row to use them.
-- **Should a currency's symbol be checked?** It isn't, since it comes with the options and `format` doesn't fail. A symbol such as "1" or "−" would mislead a reader: 5 comes out as 1 5.00 or −5.00. To check it, making a Currency would have to be able to fail, and a ban on digits would refuse real names such as API3.
 - **Should a description's size be limited?** It isn't. A pattern can repeat a long mark, so 30 KB of JSON can write one number as 200 MB. The alternative is a limit on each text that the caller can raise.
 - **May a numeral that isn't a digit stand beside the number?** It may, for the sake of "5 m²". So the patterns `0²` and `0½` are accepted too, and write 5 as 5² and 5½.
 
@@ -18,6 +17,7 @@
 5. A debt never looks like a credit, unless I asked to hide the sign.
 6. A locale description or a number that can't be read is refused with a reason, and never guessed at.
 7. My currency's symbol never changes the order in which digits, signs and a range's ends are displayed, apart from the limits on right-to-left text that README.md gives.
+8. A symbol that README.md's list rules out is refused with a reason, and never written.
 
 ## Other rules
 - A value's trailing zeros aren't kept: 1.50 is 1.5, and the precision decides how many places are shown.
@@ -33,6 +33,7 @@
 - If a range's ends round to the same number, it's written once. The locale's `approximately` mark comes before it, unless the ends were exactly equal. Ends that differ only in a hidden sign are both written, as in 5–5.
 - Each end of a range keeps its own sign and short form. If neither has a sign, the symbol and its spaces are written once, unless they're a single character: 3–5 € but $3 – $5. The separator gets spaces if either end has its own sign, symbol or short form, unless it already has one on either side.
 - Texts in a description are compared by how they look. Spaces, control and format characters, and other invisible ones don't count, all straight dashes are alike, and so are variants such as fullwidth forms.
+- A symbol's ends and its parentheses are judged by look too, so fullwidth parentheses count and wavy dashes don't. Its controls, of which a tab is one, and its categories go by the characters as they were given.
 - A locale needs ten digits that look different. Each is a letter, a numeral or a picture, and not punctuation, an accent or an operator. One that reads as a number, as ² does, has to stand for that number.
 - A description is refused if a mark is empty, a mark other than a sign or a group separator is invisible, two of its decimal, group and range separators or its plus and minus look the same, or a pattern lacks its symbol or has the wrong one.
 - A description is also refused if it could change the digits that a reader sees. That's when a mark, a pattern's text or a short form has a digit of any script, a right-to-left override, a line break or a control character other than a tab, or when a decimal or group separator has a direction mark.

@@ -25,7 +25,7 @@ fn main() {
 }
 ```
 
-`Number.parse` and `Locale(…)` fail with a reason if their input is bad, and `format` and `format_range` don't fail. Make a Locale once, and reuse it. demo/main.stet is a longer example, which `stet build demo/main.stet -o tmp/demo` builds.
+`Number.parse`, `Currency(…)` and `Locale(…)` fail with a reason if their input is bad, and `format` and `format_range` don't fail. Make a Locale once, and reuse it. demo/main.stet is a longer example, which `stet build demo/main.stet -o tmp/demo` builds.
 
 ## Values
 A Number comes from `Number.parse("-1.5e3")`, `of_int`, `of_decimal` or `of_float`. A float counts as the digits that it prints as, and NaN and the infinities give none. `parse` refuses an exponent beyond ±10,000, since a few bytes could then ask for gigabytes. Pass `max_exponent` to change that.
@@ -33,7 +33,7 @@ A Number comes from `Number.parse("-1.5e3")`, `of_int`, `of_decimal` or `of_floa
 ## Options
 | Field | Choices, with the default first |
 |-|-|
-| `style` | `:plain`, `:percent` (0.25 is 25%), `:currency(c)` or `:accounting(c)`. A Currency has a `symbol`, and `places`, which is 2 unless you say |
+| `style` | `:plain`, `:percent` (0.25 is 25%), `:currency(c)` or `:accounting(c)`, where c is a Currency |
 | `is_compact` | `false` or `true`, with any style, as in $1.2K |
 | `precision` | The usual one for the style, `:places(min, max)`, `:significant(min, max)`, `:whole_or_significant(n)` or `:exact` |
 | `rounding` | `:half_even`, `:half_up`, `:half_down`, `:up`, `:down`, `:ceiling` or `:floor`. Up means away from zero |
@@ -42,6 +42,22 @@ A Number comes from `Number.parse("-1.5e3")`, `of_int`, `of_decimal` or `of_floa
 | `min_integer_digits` | That of the locale's pattern, or a count to pad to with zeros |
 
 The usual precision is the currency's places for money, and otherwise the places in the locale's pattern. For a compact number it's `:whole_or_significant(2)`, which gives 1.2K, 12K and 123K. A precision whose `min` is above its `max`, or that has no significant digits, is the caller's mistake, and panics. `Precision.of(…)` returns none for it instead.
+
+## Currencies
+`Currency("$")` has 2 places, and `Currency("¥", places: 0)` has none. Its `symbol` can't be changed afterward. If the symbol could pass for a sign or a digit, the call fails with the first InvalidCurrency that applies:
+
+| Reason | The symbol |
+|-|-|
+| `:looks_like_sign` | has a dash, a minus or a plus at either end. This goes by look, so spaces and invisible characters don't hide one, and fullwidth forms count |
+| `:unmatched_parenthesis` | has a parenthesis that isn't matched within it |
+| `:disturbs_digits` | has a control character, a line break, or any of U+202A–202E and U+2066–2069 |
+| `:not_a_symbol` | isn't empty, and has no letter, currency sign or picture (Unicode's categories L, Sc and So) |
+
+Every other symbol is accepted, and there's much that the check can't know:
+- **What a symbol means.** "N/A" is accepted, and so are "CR" and "M", which a reader may take for a sign or a short form.
+- **Whether a digit belongs to a name.** API3 is accepted, and so is "$1", which writes 5 as $1 5.00.
+- **Which locale it will be used in.** "▲" is accepted, though it may be that locale's minus.
+- **Every character that looks like another, or like nothing.** The pictures ➕ and ─, the letter 一 and the blank letter U+3164 are accepted, and ❨ isn't taken for a parenthesis.
 
 ## Parts
 A part's `kind` is `integer`, `group`, `decimal`, `fraction`, `minus`, `plus`, `symbol` (a currency's, or the percent sign), `compact`, `range_separator`, `approximately` or `literal`.
@@ -71,7 +87,7 @@ fn main() {
 - **Patterns** are CLDR's. `#,##,##0.0#` gives the group sizes and the least and most places, and `¤`, `%`, `-` and `+` stand for the symbols. A negative form may follow a semicolon, as in `¤#,##0.00;(¤#,##0.00)`. Text in single quotes is literal. A pattern with an exponent, a rounding increment, a point without a digit on each side, `@`, `*`, `‰` or `¤¤` is refused.
 - **A short form** is used from 10^`magnitude` until the next one. Its zeros are the digits that 10^`magnitude` keeps, so 10 with `00 mil M` writes 10^10 as 10 mil M. It has one wording, with no plural forms.
 
-A description is checked for ways in which it could show a reader another number, and refused if it has one. Examples are a pattern or a short form with a digit in its text, an invisible decimal separator, `0K` and `0 K` for different powers, "." or " -" as the range separator, and the pattern `-0;0`. NOTES.md has the rules. They can't tell what a word means, so `0M` for thousands is accepted, and they don't know every pair of characters that look alike. They let numerals such as ² and ½ stand beside the digits. A currency's symbol isn't checked, and is written as you give it.
+A description is checked for ways in which it could show a reader another number, and refused if it has one. Examples are a pattern or a short form with a digit in its text, an invisible decimal separator, `0K` and `0 K` for different powers, "." or " -" as the range separator, and the pattern `-0;0`. NOTES.md has the rules. They can't tell what a word means, so `0M` for thousands is accepted, and they don't know every pair of characters that look alike. They let numerals such as ² and ½ stand beside the digits.
 
 ## What's left to you
 - **Right-to-left text** can make a range's ends swap places on a screen, move a sign, or display 1’234 as 234’1. The same goes for groups that are separated by an ordinary space, but not by a comma, a point or a no-break space. Nothing is added to prevent that in three cases:

@@ -5,7 +5,7 @@ import ./appearance { look_of }
 
 // `places` is how many the currency usually has, such as 0 for yen and 3 for Kuwaiti dinars.
 pub type Currency { pub readonly symbol: Text, pub places: Size = 2 }
-  claim is_allowed(@symbol)
+  where fault_in(symbol) is none, "has a symbol that could change how an amount reads"
 
 pub Currency is Equal
 
@@ -20,11 +20,58 @@ pub InvalidCurrency is Shown {
   fn text(self) -> Text { "the currency's symbol {@message}" }
 }
 
+// Refuses a symbol that could pass for a sign or a digit, so that formatting can't fail. If it has
+// several faults, the reason is the first of them in InvalidCurrency.
 pub fn Currency.new(symbol: Str, places: Size = 2) -> Currency fails InvalidCurrency {
   claim succeeds == is_allowed(symbol)
   claim if succeeds { result.symbol == symbol and result.places == places }
 
+  if fault_in(symbol) is some(fault) { fail fault }
   Currency { symbol, places }
+}
+
+fn fault_in(symbol: Str) -> InvalidCurrency? {
+  claim (result is none) == is_allowed(symbol)
+
+  look = look_of(symbol)
+  if has_sign_at_end(look) { return :looks_like_sign }
+  if not has_matched_parentheses(look) { return :unmatched_parenthesis }
+  if symbol.chars.any(is_control) { return :disturbs_digits }
+  if not symbol.is_empty() and not symbol.chars.any(can_name_currency) { return :not_a_symbol }
+  none
+}
+
+fn has_sign_at_end(look: Str) -> Bool {
+  look.starts_with("-") or look.starts_with("+") or look.ends_with("-") or look.ends_with("+")
+}
+
+fn has_matched_parentheses(look: Str) -> Bool {
+  claim result == is_balanced(look.bytes)
+
+  var depth = 0
+  for at, byte in look.bytes {
+    invariant depth == open_count(look.bytes[..at])
+    invariant every end in 0..=at { open_count(look.bytes[..end]) >= 0 }
+
+    if byte == '(' { depth += 1 }
+    if byte == ')' { depth -= 1 }
+    prove depth == open_count(look.bytes[..at + 1])
+    if depth < 0 { return false }
+  }
+
+  depth == 0
+}
+
+// Whether it could reach past the symbol, to erase the digits, break their line or reorder them.
+fn is_control(char: Char) -> Bool {
+  unicode.category(char) is :control | :line_separator | :paragraph_separator
+    or char is '\u{202a}'..='\u{202e}' | '\u{2066}'..='\u{2069}'
+}
+
+// A symbol with none of these, such as "1" or ".", reads as a part of the number.
+fn can_name_currency(char: Char) -> Bool {
+  category = unicode.category(char)
+  category.label[0] == 'L' or category is :currency_symbol | :other_symbol
 }
 
 // The rules, for claims. They're kept apart from the checks so that one slip can't change both.

@@ -1,6 +1,6 @@
 // Descriptions can come from outside, so the time to check one has to stay in step with its size.
 
-import numberformat { Description, Locale, Number, Options, ShortForm }
+import numberformat { Currency, Description, Locale, Number, Options, ShortForm }
 
 // Each row has a word of its own.
 fn many_short_forms(count: Int) -> List<ShortForm> {
@@ -52,4 +52,11 @@ test "a description with everything long at once is checked and used" {
 
   result = Locale(description).format_range(Number.of_int(3), Number.of_int(5))
   expect result.text == "{long("x")}3{long("f")}5{long("y")}"
+}
+
+test "a long symbol is checked and used with a long pattern" {
+  symbol = "(".repeat(100_000) + long("\u{60b}") + ")".repeat(100_000) + "$"
+  locale = Locale(Description { currency_pattern: long_pattern("¤") })
+  result = locale.format(Number.of_int(5), Options { style: :currency(Currency(symbol)) })
+  expect result.text == "{long("x")}\u{2068}{symbol}\u{2069}5.00{long("y")}"
 }

@@ -2,7 +2,6 @@
 
 import locales
 import numberformat { Currency, Description, Formatted, Locale, Number, Options }
-import unicode
 import ./helpers { chars_in, formatted, labeled }
 
 const dirham = "\u{62f}.\u{625}"

@@ -103,3 +103,8 @@ test "no other character is a symbol by itself" {
   chars = ["M", "N", "P", "Sm", "Sk", "Z", "Cc", "Cf", "Co"].flat_map(chars_in)
   expect chars.first_where(char => reason_for("{char}") is none) is none
 }
+
+test "a refusal says why" {
+  expect reason_for("-").map(reason => "{reason}")
+    == "the currency's symbol can't have a dash, a minus or a plus at either end"
+}
