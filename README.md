@@ -53,6 +53,8 @@ The usual precision is the currency's places for money, and otherwise the places
 | `:disturbs_digits` | has a control character, a line break, or any of U+202A–202E and U+2066–2069 |
 | `:not_a_symbol` | isn't empty, and has no letter, currency sign or picture (Unicode's categories L, Sc and So) |
 
+A Currency can be kept in your own JSON or bytes, and reading it back refuses the same symbols.
+
 Every other symbol is accepted, and there's much that the check can't know:
 - **What a symbol means.** "N/A" is accepted, and so are "CR" and "M", which a reader may take for a sign or a short form.
 - **Whether a digit belongs to a name.** API3 is accepted, and so is "$1", which writes 5 as $1 5.00.

@@ -1,5 +1,7 @@
 // A currency, whose symbol has been checked.
 
+import bytes { Bytes }
+import json { Json }
 import unicode
 import ./appearance { look_of }
 
@@ -7,7 +9,8 @@ import ./appearance { look_of }
 pub type Currency { pub readonly symbol: Text, pub places: Size = 2 }
   where fault_in(symbol) is none, "has a symbol that could change how an amount reads"
 
-pub Currency is Equal
+// Callers may save a currency in their own records. Reading one tests the `where`.
+pub Currency is Equal, Json, Bytes
 
 pub table InvalidCurrency | message: Str {
   looks_like_sign         | "can't have a dash, a minus or a plus at either end"
