@@ -1,13 +1,7 @@
 # Notes
 
 ## Open questions about the spec
-- **Does a value that rounds to zero keep its minus sign?** Here it doesn't, so -0.001 dollars is $0.00, and never ($0.00). ICU and JavaScript keep the sign by default.
-- **Which way do ties go by default?** To the even digit, as in ICU. JavaScript rounds them away from zero, which is `:half_up` here.
-- **Do short forms need plurals?** Here each has one wording. That rules out long forms such as "2 Millionen", and Arabic's separate word for 3 to 10 thousand.
-- **May a number's exponent have a limit?** The spec gives none. `Number.parse` has one that the caller can raise, because "1e9999999999" would otherwise ask for 10 GB.
-- **Should a misleading table be refused even if it's CLDR's?** Here it is. In CLDR 42, the short forms of bn and hi_Latn each have two rows that differ only by a space and stand for different powers, so Bengali would show 10^9 and 10^11 alike. Correct or drop the later row to use them.
-- **Should a description's size be limited?** It isn't. A pattern can repeat a long mark, so 30 KB of JSON can write one number as 200 MB. The alternative is a limit on each text that the caller can raise.
-- **May a numeral that isn't a digit stand beside the number?** It may, for the sake of "5 m²". So the patterns `0²` and `0½` are accepted too, and write 5 as 5² and 5½.
+- **Should ➕ count as a plus in a currency's symbol?** It doesn't, though ➖ counts as a minus, because a symbol is judged by the same looks as a description. Adding it there would also refuse some descriptions that are accepted today.
 
 ## Rules that must always hold
 1. The number that I see is my exact value, rounded once, in the way that I asked for.
@@ -20,9 +14,13 @@
 8. A symbol that README.md's list rules out is refused with a reason, and never written.
 
 ## Other rules
+- A value that rounds to zero has no minus, so -0.001 dollars is $0.00, and never ($0.00).
+- Ties go to the even digit by default.
+- A number's exponent has a limit, which the caller can raise. A description's size, the places and the padding have none.
 - A value's trailing zeros aren't kept: 1.50 is 1.5, and the precision decides how many places are shown.
 - There's always a digit before the decimal separator.
 - The table decides where a short form starts. Spanish has 1000 M, since its next row starts at 10^10, and English goes on to 1000T, since T is its last.
+- Short forms have no plurals for now. That rules out long forms such as "2 Millionen", and Arabic's separate word for 3 to 10 thousand.
 - Four digits of a compact number aren't grouped, so it's 1000T but 10,000T.
 - A compact amount is the short form inside the currency pattern.
 - A currency's symbol gets a no-break space where a letter or a punctuation mark would touch the number, as in CHF 5.00.
@@ -37,9 +35,11 @@
 - A locale needs ten digits that look different. Each is a letter, a numeral or a picture, and not punctuation, an accent or an operator. One that reads as a number, as ² does, has to stand for that number.
 - A description is refused if a mark is empty, a mark other than a sign or a group separator is invisible, two of its decimal, group and range separators or its plus and minus look the same, or a pattern lacks its symbol or has the wrong one.
 - A description is also refused if it could change the digits that a reader sees. That's when a mark, a pattern's text or a short form has a digit of any script, a right-to-left override, a line break or a control character other than a tab, or when a decimal or group separator has a direction mark.
+- Numerals such as ² and ½ may stand beside the number, for the sake of "5 m²". So the patterns `0²` and `0½` are accepted too.
 - Nothing that's written around a positive number may look like a minus. That's a dash or the locale's own minus at either end of the text before or after the digits (but "5.–" and "5,-" are allowed), or a parenthesis that opens before them and isn't closed there.
 - A negative pattern needs such a dash or parenthesis, or else a character that isn't a plus, a point, a comma or a dash, and isn't in the positive patterns, the short forms or the mark for approximately. Moving the currency's symbol isn't enough.
 - A decimal separator can't come just before the digits, unless it touches a letter, as in "ca.5". The mark for approximately can't look like a short form that comes before the digits.
 - A range's separator is held to the rules for text before a positive number. A single dash, "->" or an ellipsis is allowed too, if it has a space on both sides or on neither.
 - A table of short forms may be in any order. It's refused if a magnitude is repeated, a wording is invisible, or wordings that look the same stand for two powers of ten. A row with no wording, such as "0", writes numbers in full.
+- A misleading table is refused even if it's CLDR's. In CLDR 42, the short forms of bn and hi_Latn each have two rows that differ only by a space and stand for different powers. Correct or drop the later row to use them.
 - A description in JSON is refused if it has an unknown field.

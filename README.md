@@ -117,3 +117,6 @@ These hold for any call that returns. They start from a Number, and from the pat
 - Which label each part has, how many zeros pad a number, and which symbols get a no-break space. Numbers and ranges are compared, labels and all, with a model in whole-number arithmetic, and each locale's output is read back to the same number.
 - The ten locales, against texts from ICU 72.
 - That formatting doesn't panic. Some sums and indexes are checked as it runs.
+
+## Credit
+The included locales' values are from the Common Locale Data Repository (CLDR), version 42, by Unicode, Inc. Unicode's license covers them.
