@@ -101,10 +101,12 @@ A description is checked for ways in which it could show a reader another number
 ## What's proved
 These hold for any call that returns. They start from a Number, and from the patterns and short forms as `Locale(…)` read them.
 - A Locale has the digits, marks and separators that you described, and its ten digits are different characters.
+- `Currency(…)` succeeds for exactly the symbols that the list above allows, and keeps your symbol and places. That takes a symbol's look as given: which characters are invisible, or look like a sign or a parenthesis, is only tested. A Currency that's read from JSON or bytes is checked on every read.
 - The digits that are chosen, read with their short form, are the exact value rounded once, with the precision, mode and style of the options. That goes for each end of a range too. Rounding never flips a sign, and moves a value by less than one step, or by at most half of one in the `half_` modes.
 - The short form fits the rounded value. The whole part is never large enough for a later row of the table, as 1000K would be, or too small for its own, as 0.9M would be.
 - The parts of any result join to exactly its text, and none is empty.
 - A number's text is exactly the pattern's text for its sign, around the short form's word, around the grouped digits. The negative pattern is used exactly when the rounded value is negative and the sign isn't hidden. That a reader would take that pattern for a debt is only tested.
+- A currency's symbol is written between U+2068 and U+2069 exactly when it's right-to-left and the pattern has no direction mark, as NOTES.md defines those.
 - A range's text has both ends in order, each with its own sign and short form, and the separator between them. It has just one end only if both come out the same, and then it has the mark for approximately unless the values were equal.
 - The only digits in the text of a number or a range are the chosen ones, in order, whatever description was accepted. That counts the locale's digits and the decimal digits of every script, and supposes that your currency symbol has none.
 - The `integer`, `decimal` and `fraction` parts, taken together, are exactly the chosen digits and their decimal separator.
@@ -113,7 +115,9 @@ These hold for any call that returns. They start from a Number, and from the pat
 ## What's only tested
 - Reading numbers, patterns, short forms and descriptions, and refusing bad ones. Every text of up to six characters from a small alphabet is compared with a plain reader of numbers.
 - That signs, separators and words can be seen and told apart. Awkward descriptions are generated, and in each one that's accepted, a set of numbers and ranges must all look different. Every text of up to four characters from a small alphabet is put around a number and between a range's ends, and mustn't change the sign or size that a plain reader finds. Unicode's numerals, marks and invisible characters are tried as digits.
-- That a very long description is checked quickly.
+- Which reason a refused symbol gets, and that an accepted one doesn't give a credit a sign. Every symbol of up to four characters from a small alphabet is tried, and so is each assigned character by itself.
+- That the marks keep an amount in order on a screen. With what's between them set aside, numbers and ranges must be the same as with a neutral symbol. No test lays the text out.
+- That a very long description or symbol is checked quickly.
 - Which label each part has, how many zeros pad a number, and which symbols get a no-break space. Numbers and ranges are compared, labels and all, with a model in whole-number arithmetic, and each locale's output is read back to the same number.
 - The ten locales, against texts from ICU 72.
 - That formatting doesn't panic. Some sums and indexes are checked as it runs.
