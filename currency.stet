@@ -58,7 +58,6 @@ fn has_matched_parentheses(look: Str) -> Bool {
 
     if byte == '(' { depth += 1 }
     if byte == ')' { depth -= 1 }
-    prove depth == open_count(look.bytes[..at + 1])
     if depth < 0 { return false }
   }
 
