@@ -1,17 +1,18 @@
 # Notes
 
 ## Open questions about the spec
-- **Should ➕ count as a plus in a currency's symbol?** It doesn't, though ➖ counts as a minus, because a symbol is judged by the same looks as a description. Adding it there would also refuse some descriptions that are accepted today.
+- **Should a description that starts from an included locale be checked against the long forms that it now inherits?** It is, since long forms have every rule of the short ones. So `Description { ..locales.en_us, minus: "minus " }` is now refused, because each of those letters is in "thousand" or "million". Adding `long_forms: []` gives what it gave before.
 
 ## Rules that must always hold
 1. The number that I see is my exact value, rounded once, in the way that I asked for.
-2. I never see 1000K where my locale has 1M. The short form is the one for the rounded value.
+2. I never see 1000K where my locale has 1M, or 1000 thousand where it has 1 million. The row is the one for the rounded value, in either table.
 3. The labeled parts join to exactly the string.
 4. A locale changes how my number looks, and never which number it is. No digit is lost, added or moved.
 5. A debt never looks like a credit, unless I asked to hide the sign.
 6. A locale description or a number that can't be read is refused with a reason, and never guessed at.
 7. My currency's symbol never changes the order in which digits, signs and a range's ends are displayed, apart from the limits on right-to-left text that README.md gives.
 8. A symbol that README.md's list rules out is refused with a reason, and never written.
+9. A word, and the category that I'm given for a noun, always agree with the digits that I see, however they were rounded.
 
 ## Other rules
 - A value that rounds to zero has no minus, so -0.001 dollars is $0.00, and never ($0.00).
@@ -20,7 +21,15 @@
 - A value's trailing zeros aren't kept: 1.50 is 1.5, and the precision decides how many places are shown.
 - There's always a digit before the decimal separator.
 - The table decides where a short form starts. Spanish has 1000 M, since its next row starts at 10^10, and English goes on to 1000T, since T is its last.
-- Short forms have no plurals for now. That rules out long forms such as "2 Millionen", and Arabic's separate word for 3 to 10 thousand.
+- What these notes say of a short form goes for a long one too, and for each of a row's wordings.
+- A number's plural category is the first of `zero`, `one`, `two`, `few` and `many` whose rule holds, and otherwise `other`. A description has no rules unless it gives them.
+- A rule judges the digits that are shown, without their sign. A range in a rule holds only whole numbers, so `n = 3..10` holds for 3.0 and not for 3.5, and `!=` holds exactly when `=` doesn't.
+- A word goes by the digits beside it, with `e` and `c` as 0, and each end of a range has its own. A row's `pattern` serves each category that it has no other pattern for.
+- For a noun, a compact number counts in full, and `e` and `c` are the power of ten that its word stands for. Places that are left after the point has moved still count, so 1.2340K is judged as 1234.0.
+- A compact number that asks for long forms uses that table alone, even where only the short one has a row. It uses the short forms if there are no long ones.
+- A plural rule is refused if it's empty or can't be read, or has `% 0`, a backward range or a number of more than nine digits, counting any zeros in front. Spaces between its words, numbers and signs are optional, except between two words.
+- A row is refused if it has a pattern for a category that has no rule, if its patterns differ in their count of zeros, or if only some of them have a word.
+- French thousands are always "0 mille", where CLDR has "mille" and "0 millier" too.
 - Four digits of a compact number aren't grouped, so it's 1000T but 10,000T.
 - A compact amount is the short form inside the currency pattern.
 - A currency's symbol gets a no-break space where a letter or a punctuation mark would touch the number, as in CHF 5.00.
@@ -31,15 +40,15 @@
 - If a range's ends round to the same number, it's written once. The locale's `approximately` mark comes before it, unless the ends were exactly equal. Ends that differ only in a hidden sign are both written, as in 5–5.
 - Each end of a range keeps its own sign and short form. If neither has a sign, the symbol and its spaces are written once, unless they're a single character: 3–5 € but $3 – $5. The separator gets spaces if either end has its own sign, symbol or short form, unless it already has one on either side.
 - Texts in a description are compared by how they look. Spaces, control and format characters, and other invisible ones don't count, all straight dashes are alike, and so are variants such as fullwidth forms.
-- A symbol's ends and its parentheses are judged by look too, so fullwidth parentheses count and wavy dashes don't. Its controls, of which a tab is one, and its categories go by the characters as they were given.
+- A symbol's ends and its parentheses are judged by look too, so fullwidth parentheses count and wavy dashes don't. ➖ counts as a minus, but ➕ isn't a plus, and is accepted. Its controls, of which a tab is one, and its categories go by the characters as they were given.
 - A locale needs ten digits that look different. Each is a letter, a numeral or a picture, and not punctuation, an accent or an operator. One that reads as a number, as ² does, has to stand for that number.
 - A description is refused if a mark is empty, a mark other than a sign or a group separator is invisible, two of its decimal, group and range separators or its plus and minus look the same, or a pattern lacks its symbol or has the wrong one.
 - A description is also refused if it could change the digits that a reader sees. That's when a mark, a pattern's text or a short form has a digit of any script, a right-to-left override, a line break or a control character other than a tab, or when a decimal or group separator has a direction mark.
 - Numerals such as ² and ½ may stand beside the number, for the sake of "5 m²". So the patterns `0²` and `0½` are accepted too.
 - Nothing that's written around a positive number may look like a minus. That's a dash or the locale's own minus at either end of the text before or after the digits (but "5.–" and "5,-" are allowed), or a parenthesis that opens before them and isn't closed there.
-- A negative pattern needs such a dash or parenthesis, or else a character that isn't a plus, a point, a comma or a dash, and isn't in the positive patterns, the short forms or the mark for approximately. Moving the currency's symbol isn't enough.
+- A negative pattern needs such a dash or parenthesis, or else a character that isn't a plus, a point, a comma or a dash, and isn't in the positive patterns, any wording of either table or the mark for approximately. Moving the currency's symbol isn't enough.
 - A decimal separator can't come just before the digits, unless it touches a letter, as in "ca.5". The mark for approximately can't look like a short form that comes before the digits.
 - A range's separator is held to the rules for text before a positive number. A single dash, "->" or an ellipsis is allowed too, if it has a space on both sides or on neither.
-- A table of short forms may be in any order. It's refused if a magnitude is repeated, a wording is invisible, or wordings that look the same stand for two powers of ten. A row with no wording, such as "0", writes numbers in full.
+- A table of short forms may be in any order. It's refused if a magnitude is repeated, a wording is invisible, or wordings that look the same stand for two powers of ten, even in different categories or tables. A row with no wording, such as "0", writes numbers in full.
 - A misleading table is refused even if it's CLDR's. In CLDR 42, the short forms of bn and hi_Latn each have two rows that differ only by a space and stand for different powers. Correct or drop the later row to use them.
 - A description in JSON is refused if it has an unknown field.
