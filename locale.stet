@@ -14,6 +14,7 @@ import ./grouping
 import ./number { Digit, Number }
 import ./options { Options, SignDisplay, Style }
 import ./pattern { Affixes, InvalidPattern, Layout, Pattern, Sign, Token }
+import ./plurals { InvalidPluralRule, PluralRules, Plurals }
 import ./precision { Precision }
 import ./short_forms { InvalidShortForm, Row, ShortForm, ShortFormFault, ShortForms }
 
@@ -40,6 +41,8 @@ pub data Description {
   currency_group: Text? = none,
   // With none, a compact number is rounded but not shortened.
   short_forms: List<ShortForm> = [],
+  // With none, every number's category is `other`.
+  plural_rules: PluralRules = PluralRules {},
 }
 
 pub Description is Json
@@ -62,6 +65,7 @@ pub type Problem =
   | looks_negative
   | starts_fraction
   | bad_short_form(InvalidShortForm)
+  | bad_plural_rule(InvalidPluralRule)
 
 // `field` names the field of the Description that's at fault.
 pub data InvalidLocale { field: Text, problem: Problem }
@@ -82,6 +86,7 @@ pub InvalidLocale is Shown {
       :looks_negative => "can't make a positive number look negative"
       :starts_fraction => "can't put a decimal separator just before the digits"
       :bad_short_form(problem) => "{problem}"
+      :bad_plural_rule(problem) => "{problem}"
     }
 
     "the locale's {@field} {reason}"
@@ -99,6 +104,7 @@ pub type Locale {
   percent: Pattern,
   currency: Pattern,
   accounting: Pattern,
+  plurals: Plurals,
   short_forms: ShortForms,
 }
   claim @digits.size == 10 and not @digits.has(' ') and not @digits.has('\u{a0}')
@@ -144,6 +150,10 @@ pub fn Locale.new(take description: Description) -> Locale fails InvalidLocale {
   money_decimal = description.currency_decimal else description.decimal
   money_group = description.currency_group else description.group
   accounting_pattern = description.accounting_pattern else description.currency_pattern
+  plurals = Plurals(description.plural_rules) catch problem {
+    refuse("plural_rules", :bad_plural_rule(problem))
+  }
+
   locale = Locale {
     description,
     digits,
@@ -153,6 +163,7 @@ pub fn Locale.new(take description: Description) -> Locale fails InvalidLocale {
     percent: read_pattern("percent_pattern", description.percent_pattern, :percent, digits),
     currency: read_pattern("currency_pattern", description.currency_pattern, :currency, digits),
     accounting: read_pattern("accounting_pattern", accounting_pattern, :currency, digits),
+    plurals,
     short_forms: read_short_forms(description.short_forms, digits),
   }
 

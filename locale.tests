@@ -78,3 +78,23 @@ test "JSON that would have to be guessed at is refused" {
 
   expect Description.from_json(text) fails json.Error { .. }
 }
+
+test "a bad plural rule is refused, with its field and its category" {
+  rule = each("n = ", "n is 1", "x = 1", "n % 0 = 1", "n = 5..3", "n = 1000000000", "")
+  (category, plural_rules) = each(
+    ("zero", PluralRules { zero: rule }),
+    ("one", PluralRules { one: rule }),
+    ("two", PluralRules { two: rule }),
+    ("few", PluralRules { one: "n = 1", few: rule }),
+    ("many", PluralRules { many: rule }),
+  )
+
+  reason = refusal(Description { plural_rules })
+  expect reason.starts_with("the locale's plural_rules rule for {category} ")
+}
+
+test "plural rules can be read from JSON, and `other` has none" {
+  expect Description.from_json(`{"plural_rules": {"one": "n = 1"}}`)
+    == Description { plural_rules: PluralRules { one: "n = 1" } }
+  expect Description.from_json(`{"plural_rules": {"other": "n = 1"}}`) fails json.Error { .. }
+}

@@ -8,6 +8,8 @@ import ./locale
 import ./number
 import ./options
 import ./pattern
+import ./plural_rule
+import ./plurals
 import ./precision
 import ./short_forms
 
@@ -20,11 +22,14 @@ pub type InvalidNumber = number.InvalidNumber
 pub type Locale = locale.Locale
 pub type Description = locale.Description
 pub type ShortForm = short_forms.ShortForm
+pub type PluralRules = plurals.PluralRules
 pub type InvalidLocale = locale.InvalidLocale
 pub type Problem = locale.Problem
 pub type InvalidPattern = pattern.InvalidPattern
 pub type InvalidShortForm = short_forms.InvalidShortForm
 pub type ShortFormFault = short_forms.ShortFormFault
+pub type InvalidPluralRule = plurals.InvalidPluralRule
+pub type PluralRuleFault = plural_rule.PluralRuleFault
 
 // The caller's choices.
 pub type Options = options.Options
@@ -39,3 +44,4 @@ pub type SignDisplay = options.SignDisplay
 pub type Formatted = formatted.Formatted
 pub type Part = formatted.Part
 pub type PartKind = formatted.PartKind
+pub type PluralCategory = plurals.PluralCategory

@@ -1,0 +1,45 @@
+// A locale's plural rules, which sort numbers by the form of a word that goes with them.
+
+import ./plural_rule { PluralRule, PluralRuleFault }
+
+pub type PluralCategory = zero | one | two | few | many | other
+
+// Each is written as in CLDR. The first that holds, in this order, gives a number its category, and
+// if none does, that's `other`.
+pub data PluralRules {
+  zero: Text? = none,
+  one: Text? = none,
+  two: Text? = none,
+  few: Text? = none,
+  many: Text? = none,
+}
+
+// The rules once they've been read.
+pub type Plurals {
+  zero: PluralRule?,
+  one: PluralRule?,
+  two: PluralRule?,
+  few: PluralRule?,
+  many: PluralRule?,
+}
+
+pub data InvalidPluralRule { category: PluralCategory, fault: PluralRuleFault }
+
+pub InvalidPluralRule is Shown {
+  fn text(self) -> Text { "rule for {@category} {@fault.message}" }
+}
+
+pub fn Plurals.new(rules: PluralRules) -> Plurals fails InvalidPluralRule {
+  Plurals {
+    zero: read_rule(:zero, rules.zero),
+    one: read_rule(:one, rules.one),
+    two: read_rule(:two, rules.two),
+    few: read_rule(:few, rules.few),
+    many: read_rule(:many, rules.many),
+  }
+}
+
+fn read_rule(category: PluralCategory, text: Text?) -> PluralRule? fails InvalidPluralRule {
+  given = try text
+  PluralRule.parse(given) catch fault { fail InvalidPluralRule { category, fault } }
+}
