@@ -1,6 +1,6 @@
 // A locale's tables, as a user describes them and as they're kept once they've been checked.
 
-part formatting, frames, ranges, written, proofs/stray_digits
+part agreement, formatting, frames, ranges, written, proofs/stray_digits
 
 import json { Json }
 import unicode
@@ -12,9 +12,10 @@ import ./figure { Figure, Rules }
 import ./formatted { Formatted, PartKind }
 import ./grouping
 import ./number { Digit, Number }
+import ./operands { Operands }
 import ./options { Options, SignDisplay, Style }
 import ./pattern { Affixes, InvalidPattern, Layout, Pattern, Sign, Token }
-import ./plurals { InvalidPluralRule, PluralRules, Plurals }
+import ./plurals { InvalidPluralRule, PluralCategory, PluralRules, Plurals }
 import ./precision { Precision }
 import ./short_forms { InvalidShortForm, Row, ShortForm, ShortFormFault, ShortForms }
 

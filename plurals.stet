@@ -1,5 +1,7 @@
 // A locale's plural rules, which sort numbers by the form of a word that goes with them.
 
+import ./number { Digit }
+import ./operands { Operands, holds }
 import ./plural_rule { PluralRule, PluralRuleFault }
 
 pub type PluralCategory = zero | one | two | few | many | other
@@ -42,4 +44,39 @@ pub fn Plurals.new(rules: PluralRules) -> Plurals fails InvalidPluralRule {
 fn read_rule(category: PluralCategory, text: Text?) -> PluralRule? fails InvalidPluralRule {
   given = try text
   PluralRule.parse(given) catch fault { fail InvalidPluralRule { category, fault } }
+}
+
+pub fn Plurals.category_of(self, digits: Operands) -> PluralCategory {
+  claim result == @wanted_category(digits.integer, digits.fraction, digits.exponent)
+
+  for category in PluralCategory.all {
+    if @rule_for(category) is some(rule) and digits.meet(rule) { return category }
+  }
+
+  :other
+}
+
+fn Plurals.rule_for(self, category: PluralCategory) -> read PluralRule? {
+  match category {
+    :zero => @zero
+    :one => @one
+    :two => @two
+    :few => @few
+    :many => @many
+    :other => none
+  }
+}
+
+pub spec fn Plurals.wanted_category(
+  self,
+  integer: [Digit],
+  fraction: [Digit],
+  exponent: Int,
+) -> PluralCategory {
+  if @zero is some(rule) and holds(rule, integer, fraction, exponent) { return :zero }
+  if @one is some(rule) and holds(rule, integer, fraction, exponent) { return :one }
+  if @two is some(rule) and holds(rule, integer, fraction, exponent) { return :two }
+  if @few is some(rule) and holds(rule, integer, fraction, exponent) { return :few }
+  if @many is some(rule) and holds(rule, integer, fraction, exponent) { return :many }
+  :other
 }

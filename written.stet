@@ -22,6 +22,14 @@ spec fn Locale.wanted_figure(self, value: Number, options: Options) -> Figure {
   Figure(value, rules, if options.is_compact { @short_forms } else { no_short_forms })
 }
 
+// The point moves right by the word's power of ten, past the places that are shown and then zeros.
+spec fn Locale.noun_category(self, figure: Figure) -> PluralCategory {
+  power = Int(figure.short_form?.power else 0)
+  passed = min(power, figure.fraction.size)
+  integer = figure.integer + figure.fraction[..passed] + List.filled(power - passed, Digit(0))
+  @plurals.wanted_category(integer, figure.fraction[passed..], power)
+}
+
 // Two ends that differ. Each has its own sign and short form, and only a longer symbol is shared.
 spec fn Locale.range_text(self, first: Figure, second: Figure, options: Options) -> [u8] {
   unsigned = @pattern_of(options.style).unsigned

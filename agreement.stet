@@ -1,0 +1,24 @@
+// Finds the plural category of the digits that are shown, so that words can agree with them.
+
+part of locale
+
+// Returns the category for a noun that follows the number, as `format` shows it with these options.
+// A compact number counts in full, so 1.5 million is judged as 1500000.
+pub fn Locale.plural_category(
+  self,
+  value: Number,
+  options: Options = Options {},
+) -> PluralCategory {
+  claim result == @noun_category(@wanted_figure(value, options))
+
+  figure = @figure_for(value, options)
+  power = figure.short_form?.power else 0
+  point = figure.integer.size + power
+  var digits = figure.integer + figure.fraction
+  digits.grow_to(point, 0)
+  @plurals.category_of(Operands {
+    integer: digits[..point],
+    fraction: digits[point..],
+    exponent: power,
+  })
+}
