@@ -22,3 +22,16 @@ pub fn Locale.plural_category(
     exponent: power,
   })
 }
+
+// A compact number's own word goes by the digits beside it, so 1.5 million is judged as 1.5.
+fn Locale.wording_for(self, figure: Figure) -> read Wording? {
+  from figure
+
+  claim result == @wanted_wording(figure)
+
+  row = try figure.short_form
+  if row.plurals.is_empty() { return row.usual }
+  digits = Operands { integer: figure.integer, fraction: figure.fraction, exponent: 0 }
+  category = @plurals.category_of(digits)
+  row.plurals.first_where(wording => wording.category == category) else row.usual
+}

@@ -75,8 +75,8 @@ fn Locale.write_number(self, edit out: Formatted, figure: Figure, options: Optio
   claim out.digit_text() == (old out).digit_text() + @digit_text(figure, options.style)
 
   affixes = @pattern_for(options.style).affixes(sign_of(figure, options.sign))
-  is_sign_inside =
-    (figure.short_form?.is_sign_inside else false) and affixes.prefix.last() is some(:minus | :plus)
+  is_sign_inside = affixes.prefix.last() is some(:minus | :plus)
+    and (@wording_for(figure)?.is_sign_inside else false)
   outer = affixes.prefix.size - if is_sign_inside { 1 } else { 0 }
   @write_prefix(edit out, affixes.prefix[..outer], options.style)
   @write_figure(edit out, figure, options, inner_sign: affixes.prefix[outer..])
@@ -164,10 +164,11 @@ fn Locale.write_figure(
   claim out.text.bytes == old out.text.bytes + @figure_text(figure, options, inner_sign)
   claim out.digit_text() == (old out).digit_text() + @digit_text(figure, options.style)
 
-  write_word(edit out, :compact, figure.short_form?.prefix else "")
+  wording = @wording_for(figure)
+  write_word(edit out, :compact, wording?.prefix else "")
   @write_tokens(edit out, inner_sign, options.style)
   @write_digits(edit out, figure, options)
-  write_word(edit out, :compact, figure.short_form?.suffix else "")
+  write_word(edit out, :compact, wording?.suffix else "")
 }
 
 // Labels a word or a mark, and leaves the spaces around it as literal text.

@@ -84,11 +84,13 @@ fn Locale.check_frames(self) fails InvalidLocale {
   // the mark for approximately and the short forms.
   var neutral = Set.of("+.,-".char_list() + approximately.chars())
   for row in @short_forms.rows {
-    word = Frame(row.prefix, row.suffix)
-    if cues.looks_like_debt(word) { refuse_row(row.magnitude, :looks_negative) }
-    if cues.starts_fraction(word) { refuse_row(row.magnitude, :starts_fraction) }
-    if word.before == approximately.before { refuse("approximately", :same_as("short_forms")) }
-    neutral.extend(word.chars())
+    for wording in row.wordings() {
+      word = Frame(wording.prefix, wording.suffix)
+      if cues.looks_like_debt(word) { refuse_row(row.magnitude, :looks_negative) }
+      if cues.starts_fraction(word) { refuse_row(row.magnitude, :starts_fraction) }
+      if word.before == approximately.before { refuse("approximately", :same_as("short_forms")) }
+      neutral.extend(word.chars())
+    }
   }
 
   @check_signs("plain_pattern", @plain, cues, neutral)

@@ -17,7 +17,7 @@ import ./options { Options, SignDisplay, Style }
 import ./pattern { Affixes, InvalidPattern, Layout, Pattern, Sign, Token }
 import ./plurals { InvalidPluralRule, PluralCategory, PluralRules, Plurals }
 import ./precision { Precision }
-import ./short_forms { InvalidShortForm, Row, ShortForm, ShortFormFault, ShortForms }
+import ./short_forms { InvalidShortForm, Row, ShortForm, ShortFormFault, ShortForms, Wording }
 
 // Digits, marks and patterns that are left out are those of English. Patterns are written as in
 // CLDR.
@@ -165,7 +165,7 @@ pub fn Locale.new(take description: Description) -> Locale fails InvalidLocale {
     currency: read_pattern("currency_pattern", description.currency_pattern, :currency, digits),
     accounting: read_pattern("accounting_pattern", accounting_pattern, :currency, digits),
     plurals,
-    short_forms: read_short_forms(description.short_forms, digits),
+    short_forms: read_short_forms(description.short_forms, plurals, digits),
   }
 
   locale.check_frames()
@@ -282,15 +282,21 @@ fn check_affixes(field: Str, affixes: Affixes, symbol: Token?, digits: [Char]) f
   }
 }
 
-fn read_short_forms(forms: [ShortForm], digits: [Char]) -> ShortForms fails InvalidLocale {
+fn read_short_forms(forms: [ShortForm], plurals: Plurals, digits: [Char]) -> ShortForms
+    fails InvalidLocale {
   claim if succeeds {
     every row in result.rows { row_has_no_digit(row, digits) }
   }
 
-  short_forms = ShortForms(forms) catch problem { refuse_row(problem.magnitude, problem.fault) }
+  short_forms = ShortForms(forms, plurals) catch problem {
+    refuse_row(problem.magnitude, problem.fault)
+  }
+
   for row in short_forms.rows {
-    check_word(row.magnitude, row.prefix, digits)
-    check_word(row.magnitude, row.suffix, digits)
+    for wording in row.wordings() {
+      check_word(row.magnitude, wording.prefix, digits)
+      check_word(row.magnitude, wording.suffix, digits)
+    }
   }
 
   short_forms

@@ -72,7 +72,7 @@ test "JSON that would have to be guessed at is refused" {
     `{"min_grouping_digits": 1.5}`,
     `{"short_forms": [{"pattern": "0K"}]}`,
     `{"short_forms": [{"magnitude": 65539, "pattern": "0K"}]}`,
-    `{"short_forms": [{"magnitude": 3, "pattern": "0K", "one": "0k"}]}`,
+    `{"short_forms": [{"magnitude": 3, "pattern": "0K", "other": "0k"}]}`,
     `{"decimal": ","} {"group": "."}`,
   )
 
@@ -97,4 +97,14 @@ test "plural rules can be read from JSON, and `other` has none" {
   expect Description.from_json(`{"plural_rules": {"one": "n = 1"}}`)
     == Description { plural_rules: PluralRules { one: "n = 1" } }
   expect Description.from_json(`{"plural_rules": {"other": "n = 1"}}`) fails json.Error { .. }
+}
+
+test "a row in JSON can have a pattern for a category, but only if that has a rule" {
+  description =
+    Description.from_json(`{"short_forms": [{"magnitude": 3, "pattern": "0K", "one": "0k"}]}`)
+  expect description.short_forms == [ShortForm { magnitude: 3, pattern: "0K", one: "0k" }]
+  expect refusal(Description { ..description, plural_rules: PluralRules { one: "n = 1" } })
+    == "accepted"
+  expect refusal(description)
+    == "the locale's short_forms row for magnitude 3 has a pattern for one, which has no plural rule"
 }

@@ -56,6 +56,8 @@ pub fn Plurals.category_of(self, digits: Operands) -> PluralCategory {
   :other
 }
 
+pub fn Plurals.has_rule(self, category: PluralCategory) -> Bool { @rule_for(category) is not none }
+
 fn Plurals.rule_for(self, category: PluralCategory) -> read PluralRule? {
   match category {
     :zero => @zero

@@ -3,21 +3,36 @@
 import unicode
 import ./appearance { look_of }
 import ./pattern { InvalidPattern, Pattern, Token }
+import ./plurals { PluralCategory, Plurals }
 
 // One row, as CLDR writes it. It's used from 10^`magnitude` until the next row, and the pattern's
 // zeros are the digits that 10^`magnitude` keeps. So 3 with "0K" writes 1000 as 1K, and 10 with
 // "00 mil M" writes 10^10 as 10 mil M. A pattern with no text, such as "0", writes numbers in full.
-pub data ShortForm { magnitude: u16, pattern: Text }
-
-// A row that's been read. A number is divided by 10^`power`, and written between the two texts.
-// Swahili's "elfu 0;elfu -0" has its sign inside them.
-pub data Row {
+pub data ShortForm {
   magnitude: u16,
-  power: u16,
-  prefix: Text,
-  suffix: Text,
+  pattern: Text,
+  // A plural category may have a pattern of its own, and `pattern` serves all the rest.
+  zero: Text? = none,
+  one: Text? = none,
+  two: Text? = none,
+  few: Text? = none,
+  many: Text? = none,
+}
+
+// A pattern that's been read. A number is written between the two texts, and Swahili's
+// "elfu 0;elfu -0" has its sign inside them.
+pub data Wording {
+  category: PluralCategory = :other,
+  prefix: Text = "",
+  suffix: Text = "",
   is_sign_inside: Bool = false,
-} where power <= magnitude
+}
+
+// A row that's been read. Whichever wording a number gets, it's divided by 10^`power`.
+pub data Row { magnitude: u16, power: u16, usual: Wording, plurals: List<Wording> = [] }
+  where power <= magnitude
+
+pub fn Row.wordings(self) -> List<Wording> { [@usual] + @plurals }
 
 pub type ShortForms { pub readonly rows: List<Row> }
   claim every i in 0..@rows.size {
@@ -36,12 +51,15 @@ pub type ShortFormFault =
   | disturbs_digits
   | looks_negative
   | starts_fraction
+  | no_rule(PluralCategory)
+  | zeros_differ
+  | only_some_have_word
 
 pub data InvalidShortForm { magnitude: u16, fault: ShortFormFault }
 
 pub InvalidShortForm is Shown {
   fn text(self) -> Text {
-    reason = match @fault {
+    reason: Text = match @fault {
       :bad_pattern(problem) => problem.message
       :not_zeros_and_text => "must be just zeros and text"
       :misplaced_minus =>
@@ -54,6 +72,9 @@ pub InvalidShortForm is Shown {
       :disturbs_digits => "can't have a character that could move or erase digits"
       :looks_negative => "can't make a positive number look negative"
       :starts_fraction => "can't put a decimal separator just before the digits"
+      :no_rule(category) => "has a pattern for {category}, which has no plural rule"
+      :zeros_differ => "must have the same count of zeros in all of its patterns"
+      :only_some_have_word => "must have a word in all of its patterns or in none"
     }
 
     "row for magnitude {@magnitude} {reason}"
@@ -63,7 +84,7 @@ pub InvalidShortForm is Shown {
 pub fn ShortForms.empty() -> ShortForms { ShortForms { rows: [] } }
 
 // The rows may come in any order.
-pub fn ShortForms.new(forms: [ShortForm]) -> ShortForms fails InvalidShortForm {
+pub fn ShortForms.new(forms: [ShortForm], plurals: Plurals) -> ShortForms fails InvalidShortForm {
   var rows = List<Row>(), powers = Map<(Text, Text), u16>()
   for form in forms.sorted_by(form => form.magnitude) {
     magnitude = form.magnitude
@@ -71,9 +92,12 @@ pub fn ShortForms.new(forms: [ShortForm]) -> ShortForms fails InvalidShortForm {
       fail InvalidShortForm { magnitude, fault: :repeated }
     }
 
-    row = read_row(form) catch fault { fail InvalidShortForm { magnitude, fault } }
-    if powers.get_or_insert((look_of(row.prefix), look_of(row.suffix)), row.power) != row.power {
-      fail InvalidShortForm { magnitude, fault: :ambiguous }
+    row = read_row(form, plurals) catch fault { fail InvalidShortForm { magnitude, fault } }
+    for wording in row.wordings() {
+      look = (look_of(wording.prefix), look_of(wording.suffix))
+      if powers.get_or_insert(look, row.power) != row.power {
+        fail InvalidShortForm { magnitude, fault: :ambiguous }
+      }
     }
 
     rows.push(row)
@@ -92,9 +116,40 @@ pub fn ShortForms.row_for(self, magnitude: Int) -> read Row? {
   @rows.last_where(row => row.magnitude <= magnitude)
 }
 
-fn read_row(form: ShortForm) -> Row fails ShortFormFault {
+fn read_row(form: ShortForm, plurals: Plurals) -> Row fails ShortFormFault {
   magnitude = form.magnitude
-  pattern = Pattern.parse(form.pattern) catch problem { fail :bad_pattern(problem) }
+  (usual, zeros) = read_wording(form.pattern, :other)
+  if usual.has_word() and zeros > magnitude { fail :too_many_zeros }
+
+  // The digits are chosen before the wording is, so every wording has to stand for the same power.
+  var wordings = List<Wording>()
+  for category in PluralCategory.all {
+    pattern = form.own_pattern(category) else continue
+    if not plurals.has_rule(category) { fail :no_rule(category) }
+    (wording, own_zeros) = read_wording(pattern, category)
+    if own_zeros != zeros { fail :zeros_differ }
+    if wording.has_word() != usual.has_word() { fail :only_some_have_word }
+    wordings.push(wording)
+  }
+
+  power = if usual.has_word() { u16(Int(magnitude) + 1 - zeros) } else { 0 }
+  Row { magnitude, power, usual, plurals: wordings }
+}
+
+fn ShortForm.own_pattern(self, category: PluralCategory) -> read Text? {
+  match category {
+    :zero => @zero
+    :one => @one
+    :two => @two
+    :few => @few
+    :many => @many
+    :other => none
+  }
+}
+
+// Also returns the pattern's count of zeros.
+fn read_wording(text: Str, category: PluralCategory) -> (Wording, Int) fails ShortFormFault {
+  pattern = Pattern.parse(text) catch problem { fail :bad_pattern(problem) }
   zeros = pattern.layout.min_integer_digits
   is_sign_inside = not pattern.has_minus_first()
   if zeros == 0 or pattern.layout.max_places > 0 { fail :not_zeros_and_text }
@@ -102,14 +157,12 @@ fn read_row(form: ShortForm) -> Row fails ShortFormFault {
 
   prefix = literal_text(pattern.unsigned.prefix)
   suffix = literal_text(pattern.unsigned.suffix)
-  if unicode.trim(prefix + suffix).is_empty() {
-    return Row { magnitude, power: 0, prefix: "", suffix: "" }
-  }
-
+  if unicode.trim(prefix + suffix).is_empty() { return (Wording { category }, zeros) }
   if look_of(prefix + suffix).is_empty() { fail :invisible }
-  if zeros > magnitude { fail :too_many_zeros }
-  Row { magnitude, power: u16(Int(magnitude) + 1 - zeros), prefix, suffix, is_sign_inside }
+  (Wording { category, prefix, suffix, is_sign_inside }, zeros)
 }
+
+fn Wording.has_word(self) -> Bool { not @prefix.is_empty() or not @suffix.is_empty() }
 
 fn literal_text(tokens: [Token]) -> Text fails ShortFormFault {
   var text = ""

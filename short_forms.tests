@@ -1,5 +1,8 @@
+import ./plurals { PluralRules }
+
 fn table_of(rows: [(u16, Str)]) -> ShortForms {
-  ShortForms(rows.map(((magnitude, pattern)) => ShortForm { magnitude, pattern }))
+  forms = rows.map(((magnitude, pattern)) => ShortForm { magnitude, pattern })
+  ShortForms(forms, Plurals(PluralRules {}))
 }
 
 test "a row is used until the next one, whatever order they were given in" {
@@ -10,7 +13,7 @@ test "a row is used until the next one, whatever order they were given in" {
 
 test "a row with no text doesn't divide" {
   expect table_of([(4, each("0", "00", "0 "))]).rows
-    == [Row { magnitude: 4, power: 0, prefix: "", suffix: "" }]
+    == [Row { magnitude: 4, power: 0, usual: Wording { prefix: "", suffix: "" } }]
 }
 
 test "CLDR's rows for 1K, 10K and 100K can all be given" {

@@ -22,6 +22,14 @@ spec fn Locale.wanted_figure(self, value: Number, options: Options) -> Figure {
   Figure(value, rules, if options.is_compact { @short_forms } else { no_short_forms })
 }
 
+// The row's wording for the category of the digits that are written, or else its usual one.
+spec fn Locale.wanted_wording(self, figure: Figure) -> Wording? {
+  row = try figure.short_form
+  category = @plurals.wanted_category(figure.integer, figure.fraction, 0)
+  at = row.plurals.find_where(wording => wording.category == category) else return row.usual
+  row.plurals[at]
+}
+
 // The point moves right by the word's power of ten, past the places that are shown and then zeros.
 spec fn Locale.noun_category(self, figure: Figure) -> PluralCategory {
   power = Int(figure.short_form?.power else 0)
@@ -62,7 +70,7 @@ spec fn Locale.separator_text(self, is_spaced: Bool) -> [u8] {
 // The pattern's text for the number's sign, around the short form's word, around the digits.
 spec fn Locale.number_text(self, figure: Figure, options: Options) -> [u8] {
   affixes = @affixes_of(figure, options)
-  outer = outer_size(figure, affixes)
+  outer = @outer_size(figure, affixes)
   @prefix_text(affixes.prefix[..outer], options.style)
     + @figure_text(figure, options, affixes.prefix[outer..])
     + @suffix_text(affixes.suffix, options.style)
@@ -75,9 +83,9 @@ spec fn Locale.affixes_of(self, figure: Figure, options: Options) -> Affixes {
 }
 
 // How much of the prefix comes before the word. "elfu -0" moves a sign that's next to it inside.
-spec fn outer_size(figure: Figure, affixes: Affixes) -> Int {
-  is_sign_inside = figure.short_form is some(row)
-    and row.is_sign_inside
+spec fn Locale.outer_size(self, figure: Figure, affixes: Affixes) -> Int {
+  is_sign_inside = @wanted_wording(figure) is some(wording)
+    and wording.is_sign_inside
     and affixes.prefix.last() is some(:minus | :plus)
   affixes.prefix.size - if is_sign_inside { 1 } else { 0 }
 }
@@ -165,7 +173,8 @@ spec fn Locale.tokens_text(self, tokens: [Token], style: Style) -> [u8] {
 
 spec fn Locale.figure_text(self, figure: Figure, options: Options, inner_sign: [Token]) -> [u8] {
   signed = @tokens_text(inner_sign, options.style) + @grouped_text(figure, options)
-  if figure.short_form is some(row) { row.prefix.bytes + signed + row.suffix.bytes } else { signed }
+  wording = @wanted_wording(figure) else return signed
+  wording.prefix.bytes + signed + wording.suffix.bytes
 }
 
 // `grouping.split` has claims of its own.
@@ -238,5 +247,10 @@ spec fn separators_have_no_digit(separators: Separators, digits: [Char]) -> Bool
 }
 
 spec fn row_has_no_digit(row: Row, digits: [Char]) -> Bool {
-  has_no_digit(row.prefix, digits) and has_no_digit(row.suffix, digits)
+  wording_has_no_digit(row.usual, digits)
+    and every wording in row.plurals { wording_has_no_digit(wording, digits) }
+}
+
+spec fn wording_has_no_digit(wording: Wording, digits: [Char]) -> Bool {
+  has_no_digit(wording.prefix, digits) and has_no_digit(wording.suffix, digits)
 }

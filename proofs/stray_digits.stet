@@ -135,10 +135,15 @@ proof fn Locale.figure_shows(self, figure: Figure, options: Options, inner_sign:
   @tokens_show_none(inner_sign, options.style)
   @grouped_shows(figure, options)
   @shows_both(sign, [], @grouped_text(figure, options), digits)
-  if figure.short_form is some(row) {
-    @mark_shows_none(row.prefix)
-    @mark_shows_none(row.suffix)  // The word may be on either side.
-    @shows_three(row.prefix.bytes, sign + @grouped_text(figure, options), digits, row.suffix.bytes)
+  if @wanted_wording(figure) is some(word) {
+    @mark_shows_none(word.prefix)
+    @mark_shows_none(word.suffix)  // The word may be on either side.
+    @shows_three(
+      word.prefix.bytes,
+      sign + @grouped_text(figure, options),
+      digits,
+      word.suffix.bytes,
+    )
   }
 }
 
@@ -152,7 +157,7 @@ proof fn Locale.number_shows(self, figure: Figure, options: Options) {
   claim @shows(@number_text(figure, options), figure.integer + figure.fraction)
 
   affixes = @affixes_of(figure, options)
-  outer = outer_size(figure, affixes)
+  outer = @outer_size(figure, affixes)
   @affixes_show_none(affixes.prefix[..outer], affixes.suffix, options.style)
   @figure_shows(figure, options, affixes.prefix[outer..])
   @shows_three(
