@@ -8,7 +8,7 @@ pub type PartKind =
   | minus
   | plus
   | symbol   // a currency symbol or a percent sign
-  | compact  // the word or letter of a short form, such as K
+  | compact  // the word or letter of a short or long form, such as K or million
   | range_separator
   | approximately  // the mark for a range whose ends round to the same number
   | literal        // anything else, such as a space or an accountant's parenthesis

@@ -39,7 +39,7 @@ fn Locale.pattern_for(self, style: Style) -> read Pattern {
 
 fn Locale.figure_for(self, value: Number, options: Options) -> Figure {
   claim result == @wanted_figure(value, options)
-  claim if result.short_form is some(row) { @short_forms.rows.has(row) }
+  claim if result.short_form is some(row) { @wanted_forms(options).rows.has(row) }
 
   layout = @pattern_for(options.style).layout
   rules = Rules {
@@ -49,7 +49,12 @@ fn Locale.figure_for(self, value: Number, options: Options) -> Figure {
     scale: if options.style is :percent { 2 } else { 0 },
   }
 
-  Figure(value, rules, if options.is_compact { @short_forms } else { no_short_forms })
+  Figure(value, rules, @forms_for(options))
+}
+
+fn Locale.forms_for(self, options: Options) -> read ShortForms {
+  if not options.is_compact { return no_short_forms }
+  if options.is_long and not @long_forms.rows.is_empty() { @long_forms } else { @short_forms }
 }
 
 fn default_precision(layout: Layout, options: Options) -> Precision {

@@ -81,22 +81,32 @@ fn Locale.check_frames(self) fails InvalidLocale {
   }
 
   // The characters that a credit might have in any style. They come from a plus, the end of "5.–",
-  // the mark for approximately and the short forms.
+  // the mark for approximately and both tables' words.
   var neutral = Set.of("+.,-".char_list() + approximately.chars())
-  for row in @short_forms.rows {
-    for wording in row.wordings() {
-      word = Frame(wording.prefix, wording.suffix)
-      if cues.looks_like_debt(word) { refuse_row(row.magnitude, :looks_negative) }
-      if cues.starts_fraction(word) { refuse_row(row.magnitude, :starts_fraction) }
-      if word.before == approximately.before { refuse("approximately", :same_as("short_forms")) }
-      neutral.extend(word.chars())
-    }
-  }
+  neutral.extend(check_words("short_forms", @short_forms, cues, approximately))
+  neutral.extend(check_words("long_forms", @long_forms, cues, approximately))
 
   @check_signs("plain_pattern", @plain, cues, neutral)
   @check_signs("percent_pattern", @percent, cues, neutral)
   @check_signs("currency_pattern", @currency, cues, neutral)
   @check_signs("accounting_pattern", @accounting, cues, neutral)
+}
+
+// Returns the characters that a reader sees in the table's words.
+fn check_words(field: Str, forms: ShortForms, cues: Cues, approximately: Frame) -> List<Char>
+    fails InvalidLocale {
+  var chars = List<Char>()
+  for row in forms.rows {
+    for wording in row.wordings() {
+      word = Frame(wording.prefix, wording.suffix)
+      if cues.looks_like_debt(word) { refuse_row(field, row.magnitude, :looks_negative) }
+      if cues.starts_fraction(word) { refuse_row(field, row.magnitude, :starts_fraction) }
+      if word.before == approximately.before { refuse("approximately", :same_as(field)) }
+      chars.extend(word.chars())
+    }
+  }
+
+  chars
 }
 
 // Whether it's a dash, an arrow or an ellipsis that's as near to one end of a range as to the

@@ -42,6 +42,8 @@ pub data Description {
   currency_group: Text? = none,
   // With none, a compact number is rounded but not shortened.
   short_forms: List<ShortForm> = [],
+  // These have words such as "million". With none, the short forms are used in their place.
+  long_forms: List<ShortForm> = [],
   // With none, every number's category is `other`.
   plural_rules: PluralRules = PluralRules {},
 }
@@ -107,6 +109,7 @@ pub type Locale {
   accounting: Pattern,
   plurals: Plurals,
   short_forms: ShortForms,
+  long_forms: ShortForms,
 }
   claim @digits.size == 10 and not @digits.has(' ') and not @digits.has('\u{a0}')
   claim not @digits.has('\u{2068}') and not @digits.has('\u{2069}')
@@ -122,6 +125,7 @@ pub type Locale {
   claim pattern_has_no_digit(@plain, @digits) and pattern_has_no_digit(@percent, @digits)
   claim pattern_has_no_digit(@currency, @digits) and pattern_has_no_digit(@accounting, @digits)
   claim every row in @short_forms.rows { row_has_no_digit(row, @digits) }
+  claim every row in @long_forms.rows { row_has_no_digit(row, @digits) }
 
 // Checks all of a description, so that formatting can't fail. It refuses digits, separators and
 // signs that a reader couldn't tell apart.
@@ -151,21 +155,29 @@ pub fn Locale.new(take description: Description) -> Locale fails InvalidLocale {
   money_decimal = description.currency_decimal else description.decimal
   money_group = description.currency_group else description.group
   accounting_pattern = description.accounting_pattern else description.currency_pattern
+  money_separators = read_separators(description, "currency_", money_decimal, money_group, digits)
+  plain = read_pattern("plain_pattern", description.plain_pattern, none, digits)
+  percent = read_pattern("percent_pattern", description.percent_pattern, :percent, digits)
+  currency = read_pattern("currency_pattern", description.currency_pattern, :currency, digits)
+  accounting = read_pattern("accounting_pattern", accounting_pattern, :currency, digits)
   plurals = Plurals(description.plural_rules) catch problem {
     refuse("plural_rules", :bad_plural_rule(problem))
   }
 
+  short_forms = read_forms("short_forms", description.short_forms, plurals, no_short_forms, digits)
+  long_forms = read_forms("long_forms", description.long_forms, plurals, short_forms, digits)
   locale = Locale {
     description,
     digits,
     separators,
-    money_separators: read_separators(description, "currency_", money_decimal, money_group, digits),
-    plain: read_pattern("plain_pattern", description.plain_pattern, none, digits),
-    percent: read_pattern("percent_pattern", description.percent_pattern, :percent, digits),
-    currency: read_pattern("currency_pattern", description.currency_pattern, :currency, digits),
-    accounting: read_pattern("accounting_pattern", accounting_pattern, :currency, digits),
+    money_separators,
+    plain,
+    percent,
+    currency,
+    accounting,
     plurals,
-    short_forms: read_short_forms(description.short_forms, plurals, digits),
+    short_forms,
+    long_forms,
   }
 
   locale.check_frames()
@@ -176,8 +188,8 @@ fn refuse(field: Str, take problem: Problem) -> never fails InvalidLocale {
   fail InvalidLocale { field, problem }
 }
 
-fn refuse_row(magnitude: u16, take fault: ShortFormFault) -> never fails InvalidLocale {
-  refuse("short_forms", :bad_short_form(InvalidShortForm { magnitude, fault }))
+fn refuse_row(field: Str, magnitude: u16, take fault: ShortFormFault) -> never fails InvalidLocale {
+  refuse(field, :bad_short_form(InvalidShortForm { magnitude, fault }))
 }
 
 fn read_digits(text: Str) -> List<Char> fails InvalidLocale {
@@ -282,31 +294,37 @@ fn check_affixes(field: Str, affixes: Affixes, symbol: Token?, digits: [Char]) f
   }
 }
 
-fn read_short_forms(forms: [ShortForm], plurals: Plurals, digits: [Char]) -> ShortForms
-    fails InvalidLocale {
+// `other` is the table that's been read already.
+fn read_forms(
+  field: Str,
+  forms: [ShortForm],
+  plurals: Plurals,
+  other: ShortForms,
+  digits: [Char],
+) -> ShortForms fails InvalidLocale {
   claim if succeeds {
     every row in result.rows { row_has_no_digit(row, digits) }
   }
 
-  short_forms = ShortForms(forms, plurals) catch problem {
-    refuse_row(problem.magnitude, problem.fault)
+  short_forms = ShortForms(forms, plurals, other) catch problem {
+    refuse_row(field, problem.magnitude, problem.fault)
   }
 
   for row in short_forms.rows {
     for wording in row.wordings() {
-      check_word(row.magnitude, wording.prefix, digits)
-      check_word(row.magnitude, wording.suffix, digits)
+      check_word(field, row.magnitude, wording.prefix, digits)
+      check_word(field, row.magnitude, wording.suffix, digits)
     }
   }
 
   short_forms
 }
 
-fn check_word(magnitude: u16, word: Str, digits: [Char]) fails InvalidLocale {
+fn check_word(field: Str, magnitude: u16, word: Str, digits: [Char]) fails InvalidLocale {
   claim if succeeds { has_no_digit(word, digits) }
 
   for char in word.chars {
-    if reads_as_digit(char, digits) { refuse_row(magnitude, :has_digit) }
-    if disturbs_digits(char) { refuse_row(magnitude, :disturbs_digits) }
+    if reads_as_digit(char, digits) { refuse_row(field, magnitude, :has_digit) }
+    if disturbs_digits(char) { refuse_row(field, magnitude, :disturbs_digits) }
   }
 }

@@ -16,6 +16,8 @@ pub data Options {
   style: Style = :plain,
   // Whether to use the locale's short forms, as in 1.2K or $1.2K.
   is_compact: Bool = false,
+  // Whether a compact number uses the long forms, as in 1.2 thousand, if the locale has any.
+  is_long: Bool = false,
   // By default, a compact number has `:whole_or_significant(2)`, an amount has its currency's
   // places, and any other number has those of the locale's pattern.
   precision: Precision? = none,

@@ -1,4 +1,5 @@
-// A locale's table of short forms, such as K and M.
+// A locale's table of short forms, such as K and M. Long ones, such as "million", have the same
+// kind.
 
 import unicode
 import ./appearance { look_of }
@@ -83,9 +84,18 @@ pub InvalidShortForm is Shown {
 
 pub fn ShortForms.empty() -> ShortForms { ShortForms { rows: [] } }
 
-// The rows may come in any order.
-pub fn ShortForms.new(forms: [ShortForm], plurals: Plurals) -> ShortForms fails InvalidShortForm {
+// The rows may come in any order. No wording may have another meaning in the locale's `other`
+// table.
+pub fn ShortForms.new(
+  forms: [ShortForm],
+  plurals: Plurals,
+  other: ShortForms = ShortForms.empty(),
+) -> ShortForms fails InvalidShortForm {
   var rows = List<Row>(), powers = Map<(Text, Text), u16>()
+  for row in other.rows {
+    for wording in row.wordings() { powers[wording.look()] = row.power }
+  }
+
   for form in forms.sorted_by(form => form.magnitude) {
     magnitude = form.magnitude
     if rows.last() is some(last) and last.magnitude >= magnitude {
@@ -94,8 +104,7 @@ pub fn ShortForms.new(forms: [ShortForm], plurals: Plurals) -> ShortForms fails 
 
     row = read_row(form, plurals) catch fault { fail InvalidShortForm { magnitude, fault } }
     for wording in row.wordings() {
-      look = (look_of(wording.prefix), look_of(wording.suffix))
-      if powers.get_or_insert(look, row.power) != row.power {
+      if powers.get_or_insert(wording.look(), row.power) != row.power {
         fail InvalidShortForm { magnitude, fault: :ambiguous }
       }
     }
@@ -161,6 +170,8 @@ fn read_wording(text: Str, category: PluralCategory) -> (Wording, Int) fails Sho
   if look_of(prefix + suffix).is_empty() { fail :invisible }
   (Wording { category, prefix, suffix, is_sign_inside }, zeros)
 }
+
+fn Wording.look(self) -> (Text, Text) { (look_of(@prefix), look_of(@suffix)) }
 
 fn Wording.has_word(self) -> Bool { not @prefix.is_empty() or not @suffix.is_empty() }
 

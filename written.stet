@@ -19,7 +19,12 @@ spec fn Locale.wanted_figure(self, value: Number, options: Options) -> Figure {
     scale: if options.style is :percent { 2 } else { 0 },
   }
 
-  Figure(value, rules, if options.is_compact { @short_forms } else { no_short_forms })
+  Figure(value, rules, @wanted_forms(options))
+}
+
+spec fn Locale.wanted_forms(self, options: Options) -> ShortForms {
+  if options.is_compact and options.is_long and @long_forms.rows.size > 0 { return @long_forms }
+  if options.is_compact { @short_forms } else { no_short_forms }
 }
 
 // The row's wording for the category of the digits that are written, or else its usual one.

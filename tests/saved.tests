@@ -2,7 +2,7 @@
 
 import bytes { Bytes }
 import json { Json }
-import numberformat { Currency }
+import numberformat { Currency, Options, Precision, SignDisplay, Style }
 
 data Account { currency: Currency }
 
@@ -32,4 +32,39 @@ test "a saved symbol is checked as it's read" {
   saved = UncheckedAccount { currency: Unchecked { symbol: each("$-", "($", "$\n", "1") } }
   expect json.decode<Account>(json.encode(saved)) fails json.Error { path: "currency", .. }
   expect bytes.try_decode<Account>(bytes.encode(saved)) is none
+}
+
+data Report { options: Options }
+
+Report is Json, Bytes
+
+// Options as they were before there were long forms.
+data OlderOptions {
+  style: Style = :percent,
+  is_compact: Bool = true,
+  precision: Precision? = none,
+  rounding: Round = :up,
+  sign: SignDisplay = :always,
+  is_grouped: Bool = false,
+  min_integer_digits: Size? = 3,
+}
+
+data OlderReport { options: OlderOptions }
+
+OlderReport is Json, Bytes
+
+test "options that were saved before there were long forms read back as short" {
+  saved = OlderReport { options: OlderOptions {} }
+  options = Options {
+    style: :percent,
+    is_compact: true,
+    is_long: false,
+    rounding: :up,
+    sign: :always,
+    is_grouped: false,
+    min_integer_digits: 3,
+  }
+
+  expect json.decode<Report>(json.encode(saved)) == Report { options }
+  expect bytes.try_decode<Report>(bytes.encode(saved)) == Report { options }
 }

@@ -10,7 +10,12 @@ const arabic = Description {
   short_forms: [ShortForm { magnitude: 3, pattern: "0 alf", few: "0 alaf" }],
 }
 
-fn thousands(value: Str, options: Options) -> Text { formatted(value, options, arabic).text }
+// It has no long forms, so asking for them changes nothing.
+fn thousands(value: Str, options: Options) -> Text {
+  text = formatted(value, options, arabic).text
+  expect formatted(value, Options { ..options, is_long: true }, arabic).text == text
+  text
+}
 
 test thousands {
   "2949", compact                                         => "2.9 alf"

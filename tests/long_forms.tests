@@ -1,0 +1,107 @@
+import numberformat { Description, Locale, Number, Options, PluralRules, ShortForm }
+import ./helpers { formatted }
+
+const long = Options { is_compact: true, is_long: true }
+
+const russian = Description {
+  plural_rules: PluralRules {
+    one: "v = 0 and i % 10 = 1 and i % 100 != 11",
+    many: "v = 0 and i % 10 = 0,5..9 or v = 0 and i % 100 = 11..14",
+  },
+  long_forms: [ShortForm { magnitude: 3, pattern: "0 тысячи", one: "0 тысяча", many: "0 тысяч" }],
+}
+
+fn in_russian(value: Str) -> Text { formatted(value, long, russian).text }
+
+test in_russian {
+  "2000"  => "2 тысячи"
+  "11000" => "11 тысяч"
+  "20999" => "21 тысяча"
+  "1500"  => "1.5 тысячи"
+}
+
+test "a word agrees with any number of digits" {
+  expect in_russian("1{"0".repeat(29)}1000").ends_with(",001 тысяча")
+}
+
+test "a noun goes by the whole number, in the table that's used" {
+  locale = Locale(russian)
+  expect locale.plural_category(Number.of_int(20_999), long) == :many
+  expect locale.plural_category(Number.of_int(21_001), long) == :many
+  expect locale.plural_category(Number.of_int(21_001), Options { is_compact: true }) == :one
+}
+
+const uneven = Description {
+  short_forms: [
+    ShortForm { magnitude: 3, pattern: "0K" },
+    ShortForm { magnitude: 9, pattern: "0B" },
+  ],
+  long_forms: [ShortForm { magnitude: 4, pattern: "0 myriad" }],
+}
+
+fn in_uneven(value: Str, options: Options) -> Text { formatted(value, options, uneven).text }
+
+test in_uneven {
+  "1234", long                                  => "1234"
+  "9999.5", long                                => "1 myriad"
+  "123456", long                                => "12 myriad"
+  "1e9", long                                   => "100,000 myriad"
+  "123456", Options { is_compact: true }        => "123K"
+  "123456", Options { is_long: true }           => "123,456"
+  "1234.5", Options { is_long: true }           => "1,234.5"
+  "1234.5", Options { ..long, style: :percent } => "12 myriad%"
+}
+
+const german = Description { plural_rules: PluralRules { one: "i = 1 and v = 0" } }
+const millions = ShortForm { magnitude: 6, pattern: "0 Millionen", one: "0 Million" }
+
+fn refusal(long_forms: List<ShortForm>, base: Description = german) -> Text {
+  _ = Locale(Description { ..base, long_forms }) catch e {
+    return "{e}".trim_prefix("the locale's ")
+  }
+
+  "accepted"
+}
+
+test "a long row is refused as a short one is, under its own field's name" {
+  row = each(
+    ShortForm { ..millions, few: "0 Million" },
+    ShortForm { ..millions, one: each("00 Million", "0", "Million", "0 Million-", "0 Mi11ion") },
+    ShortForm { ..millions, one: each("0 Mi'11'ion", "0 Million\n", "0 Million–", "'.'0 Million") },
+    ShortForm { magnitude: 6, pattern: each("mille", "0\u{200e}", "0000000 M", "0 M٥", "(0 M") },
+  )
+
+  reason = refusal([row])
+  expect reason.starts_with("long_forms row for magnitude 6 ")
+  expect refusal([], Description { ..german, short_forms: [row] })
+    == reason.replace("long_", "short_")
+}
+
+test "a long row can't be repeated" {
+  expect refusal([millions]) == "accepted"
+  expect refusal([millions, millions]) == "long_forms row for magnitude 6 is given twice"
+}
+
+test "a word can't stand for two powers, even in different tables" {
+  row = each(
+    ShortForm { magnitude: 9, pattern: each("0 Million", "0Million", "0 Millionen") },
+    ShortForm { magnitude: 9, pattern: "0 Mrd", one: "0 Million" },
+  )
+
+  expect refusal([millions], Description { ..german, short_forms: [row] })
+    == "long_forms row for magnitude 6 has the same text as a row that stands for another power of ten"
+  expect refusal([millions], Description { ..german, short_forms: [millions] }) == "accepted"
+}
+
+test "a long word can't pass for a debt's mark, or for the one for approximately" {
+  row = ShortForm { magnitude: 3, pattern: "0 mil", one: "elfu 0" }
+  expect refusal([row], Description { ..german, plain_pattern: each("0;0 mil", "0;elfu 0") })
+    == "plain_pattern must write a negative number differently from a positive one"
+  expect refusal([row], Description { ..german, approximately: "elfu" })
+    == "approximately must differ from long_forms"
+}
+
+test "long forms can be read from JSON" {
+  text = `{"long_forms": [{"magnitude": 6, "pattern": "0 Millionen", "one": "0 Million"}]}`
+  expect Description.from_json(text) == Description { long_forms: [millions] }
+}
