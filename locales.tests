@@ -281,3 +281,82 @@ test "fa_ir agrees with ICU" {
     "۱۲٬۳۴۰\u{a0}تریلیون",
   ]
 }
+
+fn long_samples(description: Description) -> List<Text> {
+  locale = Locale(description)
+  ["2e3", "1e6", "1.5e6", "12e6", "1e9", "2e9", "1e12", "2e12"].map(value => {
+    locale.format(Number.parse(value), Options { is_compact: true, is_long: true }).text
+  })
+}
+
+test "the long forms agree with ICU" {
+  expect long_samples(en_us) == [
+    "2 thousand", "1 million", "1.5 million", "12 million", "1 billion", "2 billion", "1 trillion",
+    "2 trillion",
+  ]
+  expect long_samples(en_in) == [
+    "2 thousand", "1 million", "1.5 million", "12 million", "1 billion", "2 billion", "1 trillion",
+    "2 trillion",
+  ]
+  expect long_samples(de_de) == [
+    "2 Tausend", "1 Million", "1,5 Millionen", "12 Millionen", "1 Milliarde", "2 Milliarden",
+    "1 Billion", "2 Billionen",
+  ]
+  expect long_samples(de_ch) == [
+    "2 Tausend", "1 Million", "1.5 Millionen", "12 Millionen", "1 Milliarde", "2 Milliarden",
+    "1 Billion", "2 Billionen",
+  ]
+  expect long_samples(es_es) == [
+    "2 mil", "1 millón", "1,5 millones", "12 millones", "1 mil millones", "2 mil millones",
+    "1 billón", "2 billones",
+  ]
+  expect long_samples(fr_fr) == [
+    "2 mille", "1 million", "1,5 million", "12 millions", "1 milliard", "2 milliards", "1 billion",
+    "2 billions",
+  ]
+  expect long_samples(nl_nl) == [
+    "2 duizend", "1 miljoen", "1,5 miljoen", "12 miljoen", "1 miljard", "2 miljard", "1 biljoen",
+    "2 biljoen",
+  ]
+  expect long_samples(tr_tr) == [
+    "2 bin", "1 milyon", "1,5 milyon", "12 milyon", "1 milyar", "2 milyar", "1 trilyon",
+    "2 trilyon",
+  ]
+  expect long_samples(ja_jp) == ["2000", "100万", "150万", "1200万", "10億", "20億", "1兆", "2兆"]
+  expect long_samples(fa_ir) == [
+    "۲ هزار", "۱ میلیون", "۱٫۵ میلیون", "۱۲ میلیون", "۱ میلیارد", "۲ میلیارد", "۱ هزارمیلیارد",
+    "۲ هزارمیلیارد",
+  ]
+}
+
+// The categories of 0, 0.5, 1, 1.0, 1.5, 2, 1,000,000 and a compact 1.5 million.
+fn categories(description: Description) -> Text {
+  locale = Locale(description)
+  numbers = [
+    ("0", Options {}),
+    ("0.5", Options {}),
+    ("1", Options {}),
+    ("1", Options { precision: :places(1, 1) }),
+    ("1.5", Options {}),
+    ("2", Options {}),
+    ("1e6", Options {}),
+    ("1.5e6", Options { is_compact: true, is_long: true }),
+  ]
+
+  numbers
+    .map(((value, options)) => locale.plural_category(Number.parse(value), options).name)
+    .join(" ")
+}
+
+test categories {
+  en_us => "other other one other other other other other"
+  en_in => "other other one other other other other other"
+  de_de => "other other one other other other other other"
+  de_ch => "other other one other other other other other"
+  es_es => "other other one one other other many many"
+  fr_fr => "one one one one one other many many"
+  nl_nl => "other other one other other other other other"
+  tr_tr => "other other one one other other other other"
+  ja_jp => "other other other other other other other other"
+  fa_ir => "one one one one other other other other"
+}
