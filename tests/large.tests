@@ -1,6 +1,6 @@
 // Descriptions can come from outside, so the time to check one has to stay in step with its size.
 
-import numberformat { Currency, Description, Locale, Number, Options, ShortForm }
+import numberformat { Currency, Description, Locale, Number, Options, PluralRules, ShortForm }
 
 // Each row has a word of its own.
 fn many_short_forms(count: Int) -> List<ShortForm> {
@@ -59,4 +59,29 @@ test "a long symbol is checked and used with a long pattern" {
   locale = Locale(Description { currency_pattern: long_pattern("¤") })
   result = locale.format(Number.of_int(5), Options { style: :currency(Currency(symbol)) })
   expect result.text == "{long("x")}\u{2068}{symbol}\u{2069}5.00{long("y")}"
+}
+
+test "long rules, and two large tables with plurals, are checked and used" {
+  long_forms = many_short_forms(20_000).map(form => ShortForm { ..form, one: "{form.pattern}s" })
+  one = "n = 2 and v = 0 or ".repeat(20_000) + "i % 7 = " + "3..5,".repeat(20_000) + "1"
+  locale = Locale(Description {
+    decimal: long("a"),
+    short_forms: many_short_forms(20_000),
+    long_forms,
+    plural_rules: PluralRules { one },
+  })
+
+  options = Options { is_compact: true, is_long: true }
+  expect locale.format(Number.of_int(1000), options).text == "1一s"
+  expect locale.plural_category(Number.of_int(1000), options) == :other
+}
+
+test "a rule judges a number of 200,000 digits" {
+  // 111111 is a multiple of 7 and of 13.
+  ones = "1".repeat(99_996)
+  plural_rules = PluralRules { few: "i % 7 = 5 and t % 13 = 4 and w = 99998 and n != 0..999999999" }
+  locale = Locale(Description { plural_rules })
+  value = Number.parse("{ones}0005.{ones}04")
+  expect locale.plural_category(value, Options { precision: :places(0, 100_000) }) == :few
+  expect locale.plural_category(value, Options { precision: :places(0, 99_997) }) == :other
 }

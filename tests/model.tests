@@ -1,24 +1,54 @@
 // Compares the package with a plain model that uses whole-number arithmetic, and none of its code.
 
 import numberformat {
-  Currency, Description, Locale, Number, Options, Part, Precision, ShortForm, SignDisplay, Style,
+  Currency, Description, Locale, Number, Options, Part, PluralCategory, PluralRules, Precision,
+  ShortForm, SignDisplay, Style,
 }
 import random
 
 // The model counts in millionths.
 const one = 1_000_000
 
-// A number of at least `from` is divided by `divisor`.
-data Band { from: Int, divisor: Int, label: Text }
+// A number of at least `from` is divided by `divisor`. `own_labels` are for plural categories.
+data Band { from: Int, divisor: Int, label: Text, own_labels: List<(PluralCategory, Text)> = [] }
 
-const bands: List<Band> = [
+const short_bands: List<Band> = [
   Band { from: 0, divisor: 1, label: "" },
   Band { from: 1000, divisor: 1000, label: "K" },
-  Band { from: 100_000, divisor: 100_000, label: "L" },
+  Band { from: 100_000, divisor: 100_000, label: "L", own_labels: [(:few, "Ls")] },
   Band { from: 100_000_000, divisor: 10_000_000, label: "C" },
 ]
 
-// The same table, with uneven groups.
+const long_bands: List<Band> = [
+  Band { from: 0, divisor: 1, label: "" },
+  Band { from: 100, divisor: 100, label: "h", own_labels: [(:one, "ho"), (:many, "hm")] },
+  Band { from: 10_000, divisor: 1000, label: "t", own_labels: [(:zero, "tz"), (:two, "tt")] },
+  Band {
+    from: 1_000_000,
+    divisor: 1_000_000,
+    label: "m",
+    own_labels: [(:one, "mo"), (:few, "mf")],
+  },
+]
+
+// The description's rules, for `count` / 10^`places`.
+fn category_of(count: Int, places: Int, exponent: Int) -> PluralCategory {
+  whole = count / 10.pow(places)
+  fraction = count % 10.pow(places)
+  var trimmed = fraction, trimmed_places = places
+  while trimmed_places > 0 and trimmed % 10 == 0 {
+    trimmed /= 10
+    trimmed_places -= 1
+  }
+
+  if (fraction == 0 and whole % 100 == 10) or (exponent == 5 and places > 0) { return :zero }
+  if places == 0 and whole % 10 == 1 and whole % 100 != 11 { return :one }
+  if trimmed % 10 == 5 or (trimmed_places == 2 and fraction % 10 == 0) { return :two }
+  if fraction == 0 and whole % 7 is 1 | 3..=4 { return :few }
+  if exponent > 3 or ((fraction > 0 or whole > 99) and places != 1) { :many } else { :other }
+}
+
+// The same tables and rules, with uneven groups.
 const description = Description {
   plain_pattern: "#,##,##0.###",
   percent_pattern: "#,##,##0.#%",
@@ -26,9 +56,21 @@ const description = Description {
   accounting_pattern: "¤#,##,##0.00;(¤#,##,##0.00)",
   short_forms: [
     ShortForm { magnitude: 3, pattern: "0K" },
-    ShortForm { magnitude: 5, pattern: "0L" },
+    ShortForm { magnitude: 5, pattern: "0L", few: "0Ls" },
     ShortForm { magnitude: 8, pattern: "00C" },
   ],
+  long_forms: [
+    ShortForm { magnitude: 2, pattern: "0h", one: "0ho", many: "0hm" },
+    ShortForm { magnitude: 4, pattern: "00t", zero: "00tz", two: "00tt" },
+    ShortForm { magnitude: 6, pattern: "0m", one: "0mo", few: "0mf" },
+  ],
+  plural_rules: PluralRules {
+    zero: "n % 100 = 10 or c = 5 and v != 0",
+    one: "v = 0 and i % 10 = 1 and i % 100 != 11",
+    two: "t % 10 = 5 or w = 2 and f % 10 = 0",
+    few: "n % 7 = 1,3..4",
+    many: "e != 0..3 or n != 0..99 and v != 1",
+  },
 }
 
 const dirham = "\u{62f}.\u{625}"
@@ -109,6 +151,8 @@ fn precision_of(options: Options) -> Precision {
 fn round(millionths: Int, options: Options) -> Rounded {
   exact = if options.style is :percent { millionths * 100 } else { millionths }
 
+  bands = if options.is_long { long_bands } else { short_bands }
+
   // Try each band on the exact value, and keep the first one that the result doesn't outgrow.
   for at, band in bands {
     amount = round_in(exact, band.divisor * one, precision_of(options), options.rounding)
@@ -169,10 +213,24 @@ fn write_digits(rounded: Rounded, options: Options) -> List<Part> {
   }
 
   if rounded.band.divisor > 1 {
-    parts.push(Part { kind: :compact, text: rounded.band.label })
+    category =
+      category_of(whole * 10.pow(fraction.size) + (fraction.to_int() else 0), fraction.size, 0)
+    label = rounded.band.own_labels.first_where(own => own.0 == category)?.1 else rounded.band.label
+    parts.push(Part { kind: :compact, text: label })
   }
 
   parts
+}
+
+// Reads the digits that are shown, and multiplies them by what their word stands for.
+fn noun_model(millionths: Int, options: Options) -> PluralCategory {
+  rounded = round(millionths, options)
+  parts = write_digits(rounded, options)
+  digits = parts.filter(part => part.kind is :integer | :fraction).map(part => part.text).join("")
+  places = parts.first_where(part => part.kind is :fraction)?.text.size else 0
+  power = "{rounded.band.divisor}".size - 1
+  count = digits.to_int() else panic("the model's numbers fit")
+  category_of(count * 10.pow(max(power - places, 0)), max(places - power, 0), power)
 }
 
 fn significant_digits(whole: Int, fraction: Str) -> Int {
@@ -252,6 +310,7 @@ fn some_options(edit rng: random.Rng) -> Options {
   Options {
     style: styles[rng.below(styles.size)],
     is_compact: rng.below(2) == 0,
+    is_long: rng.below(2) == 0,
     precision: if rng.below(5) > 0 { some_precision(edit rng) } else { none },
     rounding: Round.all[rng.below(Round.all.size)],
     sign: SignDisplay.all[rng.below(SignDisplay.all.size)],
@@ -286,5 +345,15 @@ test "a range's text and labels agree with the model" (seed: u64) {
     expected = range_model(start, end, options)
     expect result.parts == expected
     expect result.text == expected.map(part => part.text).join("")
+  }
+}
+
+test "a noun's category agrees with the model" (seed: u64) {
+  locale = Locale(description)
+  var rng = random.new(seed)
+  for _ in 0..250 {
+    millionths = some_millionths(edit rng)
+    options = some_options(edit rng)
+    expect locale.plural_category(number_of(millionths), options) == noun_model(millionths, options)
   }
 }

@@ -2,7 +2,7 @@
 // looks only at the finished text, and uses none of the package's rules about what to refuse.
 
 import numberformat {
-  Currency, Description, Locale, Number, Options, ShortForm, SignDisplay, Style,
+  Currency, Description, Locale, Number, Options, PluralRules, ShortForm, SignDisplay, Style,
 }
 import random
 
@@ -52,10 +52,16 @@ fn some_description(edit rng: random.Rng) -> Description {
       ShortForm { magnitude: 3, pattern: "0K" },
       ShortForm { magnitude: 6, pattern: "0M" },
     ],
+    long_forms: [
+      ShortForm { magnitude: 3, pattern: "0 grand" },
+      ShortForm { magnitude: 6, pattern: "0 millions", one: "0 million" },
+    ],
+    // The samples' 5 and 5.125 get different wordings.
+    plural_rules: PluralRules { one: "n = 5" },
   }
 
   for _ in 0..=rng.below(4) {
-    match rng.below(15) {
+    match rng.below(19) {
       0 => description.decimal = some_mark(edit rng)
       1 => description.group = some_mark(edit rng)
       2 => description.minus = some_mark(edit rng)
@@ -69,6 +75,9 @@ fn some_description(edit rng: random.Rng) -> Description {
       10 => description.percent_pattern = some_pattern(edit rng, "%")
       11 => description.currency_pattern = some_pattern(edit rng, "¤")
       12 => description.accounting_pattern = some_pattern(edit rng, "¤")
+      13 => description.short_forms[rng.below(2)].one = some_half(edit rng, "0", "")
+      14 => description.long_forms[rng.below(2)].one = some_half(edit rng, "0", "")
+      15 | 16 => description.long_forms[rng.below(2)].pattern = some_half(edit rng, "0", "")
       else => {
         pattern = some_half(edit rng, "0", "")
         description.short_forms[rng.below(2)].pattern = pattern
@@ -130,8 +139,10 @@ fn digits_in(text: Str) -> Text { Text.from_chars(text.chars.filter(char => char
 // Returns the first way in which the locale would mislead, if there is one.
 fn confusion(locale: Locale, options: Options) -> Text? {
   var seen = Map<Text, Sample>()
-  for sample in samples {
-    text = sample.written(locale, options)
+
+  // A reader isn't told which table a word came from.
+  for (sample, is_long) in samples.flat_map(sample => [(sample, false), (sample, true)]) {
+    text = sample.written(locale, Options { ..options, is_long })
     look = at_a_glance(text)
     other = seen.get_or_insert(look, sample)
     if other.start != sample.start or other.end != sample.end {
