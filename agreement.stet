@@ -12,15 +12,8 @@ pub fn Locale.plural_category(
   claim result == @noun_category(@wanted_figure(value, options))
 
   figure = @figure_for(value, options)
-  power = figure.short_form?.power else 0
-  point = figure.integer.size + power
-  var digits = figure.integer + figure.fraction
-  digits.grow_to(point, 0)
-  @plurals.category_of(Operands {
-    integer: digits[..point],
-    fraction: digits[point..],
-    exponent: power,
-  })
+  (integer, fraction) = figure.in_full()
+  @plurals.category_of(Operands { integer, fraction, exponent: figure.short_form?.power else 0 })
 }
 
 // A compact number's own word goes by the digits beside it, so 1.5 million is judged as 1.5.
@@ -28,6 +21,12 @@ fn Locale.wording_for(self, figure: Figure) -> read Wording? {
   from figure
 
   claim result == @wanted_wording(figure)
+
+  // Whatever the rules say, a number never loses its word, or gets one from another row.
+  claim match figure.short_form {
+    some(row) => result is some(wording) and (wording == row.usual or row.plurals.has(wording))
+    none => result is none
+  }
 
   row = try figure.short_form
   if row.plurals.is_empty() { return row.usual }

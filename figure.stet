@@ -78,6 +78,23 @@ spec fn rounded_once(value: Number, rules: Rules, forms: ShortForms) -> Number {
 
 pub fn Figure.is_shortened(self) -> Bool { @short_form is some(row) and row.power > 0 }
 
+// Returns the digits on each side of the point, as they'd be with no short form.
+pub fn Figure.in_full(self) -> (List<Digit>, List<Digit>) {
+  spec power = Int(@short_form?.power else 0)
+  spec zeros = max(power - @fraction.size, 0)
+
+  // They're worth what a reader makes of the digits and the word together.
+  claim result.1.size == max(@fraction.size - power, 0)
+  claim value_of(result.0 + result.1) == value_of(@integer + @fraction) * Int(10).power(zeros)
+
+  point = @integer.size + (@short_form?.power else 0)
+  var digits = @integer + @fraction
+  digits.grow_to(point, 0)
+  proof padding_scales(digits, 0, @integer + @fraction, zeros)
+  fraction = digits.split_off(point)
+  (digits, fraction)
+}
+
 pub fn Figure.is_zero(self) -> Bool {
   @integer.all(digit => digit == 0) and @fraction.all(digit => digit == 0)
 }

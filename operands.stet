@@ -93,5 +93,7 @@ spec fn reduced(value: Int, modulus: Modulus?) -> Int {
 }
 
 spec fn without_trailing_zeros(digits: [Digit]) -> [Digit] {
+  claim (result.size == 0) == (value_of(digits) == 0)
+
   if digits.last() == 0 { without_trailing_zeros(digits[..digits.size - 1]) } else { digits }
 }
