@@ -50,5 +50,5 @@
 - A decimal separator can't come just before the digits, unless it touches a letter, as in "ca.5". The mark for approximately can't look like a short form that comes before the digits.
 - A range's separator is held to the rules for text before a positive number. A single dash, "->" or an ellipsis is allowed too, if it has a space on both sides or on neither.
 - A table of short forms may be in any order. It's refused if a magnitude is repeated, a wording is invisible, or wordings that look the same stand for two powers of ten, even in different categories or tables. A row with no wording, such as "0", writes numbers in full.
-- A misleading table is refused even if it's CLDR's. In CLDR 42, the short forms of bn and hi_Latn each have two rows that differ only by a space and stand for different powers. Correct or drop the later row to use them.
+- A misleading table is refused even if it's CLDR's. In CLDR 42, the short forms of bn and hi_Latn each have two rows that differ only by a space and stand for different powers. Correct or drop the later row to use them. Among its long forms, Italian's "mille" needs a 0, and the hyphens in yrl's need quotes.
 - A description in JSON is refused if it has an unknown field.
