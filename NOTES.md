@@ -1,7 +1,8 @@
 # Notes
 
 ## Open questions about the spec
-- **Should a description that starts from an included locale be checked against the long forms that it now inherits?** It is, since long forms have every rule of the short ones. So `Description { ..locales.en_us, minus: "minus " }` is now refused, because each of those letters is in "thousand" or "million". Adding `long_forms: []` gives what it gave before.
+- **Should a compact amount under 1000 go without a word even where its table has one for it?** The ticket on small amounts says "with no word", but rule 2 says that the row is the one for the rounded value, and the rule is kept. So $999.995 is $1K and not $1000.00, and a table with a row for hundreds still writes $150 as $1.5h. No included locale has a row below 1000.
+- **Is an amount "under 1000" before it's rounded, or after?** Before. That only shows where there's no word for 1000: in de_de's short forms, 999.995 is 1000,00 €, though 1000 is 1000 €.
 
 ## Rules that must always hold
 1. The number that I see is my exact value, rounded once, in the way that I asked for.
@@ -13,6 +14,7 @@
 7. My currency's symbol never changes the order in which digits, signs and a range's ends are displayed, apart from the limits on right-to-left text that README.md gives.
 8. A symbol that README.md's list rules out is refused with a reason, and never written.
 9. A word, and the category that I'm given for a noun, always agree with the digits that I see, however they were rounded.
+10. Unless I give a precision, a compact amount never shows a fraction of its currency's smallest unit.
 
 ## Other rules
 - A value that rounds to zero has no minus, so -0.001 dollars is $0.00, and never ($0.00).
@@ -30,14 +32,15 @@
 - A plural rule is refused if it's empty or can't be read, or has `% 0`, a backward range or a number of more than nine digits, counting any zeros in front. Spaces between its words, numbers and signs are optional, except between two words.
 - A row is refused if it has a pattern for a category that has no rule, if its patterns differ in their count of zeros, or if only some of them have a word.
 - French thousands are always "0 mille", where CLDR has "mille" and "0 millier" too.
-- Four digits of a compact number aren't grouped, so it's 1000T but 10,000T.
+- Four digits of a compact number aren't grouped, so it's 1000T but 10,000T. That goes for an amount that keeps its currency's places too.
 - A compact amount is the short form inside the currency pattern.
+- With no precision, a compact amount under 1000, of either sign, has the digits that it would have if it weren't compact, and no word. Each end of a range goes by its own amount. The exception is an amount whose table has a word for it once it's rounded to its currency's places, which gets that word and isn't padded with zeros after the point.
 - A currency's symbol gets a no-break space where a letter or a punctuation mark would touch the number, as in CHF 5.00.
 - A symbol is right-to-left if it has U+200F, or any character in U+0590–08FF, U+FB1D–FDFF, U+FE70–FEFC, U+10800–10FFF or U+1E800–1EFFF. The marks around it decide nothing else: the no-break space, and whether a range shares its symbol, go by the symbol without them.
 - The direction marks are U+061C, U+200E, U+200F, U+202A–202E and U+2066–2069. One in either half of the pattern in use leaves the symbol unmarked for every sign. One in the locale's minus or plus doesn't count.
 - A plus sign goes where the pattern's minus does, or first if it has none. A positive pattern that already has a plus gets no other.
 - A range's ends are rounded separately, and written in the order given, even if the first is larger.
-- If a range's ends round to the same number, it's written once. The locale's `approximately` mark comes before it, unless the ends were exactly equal. Ends that differ only in a hidden sign are both written, as in 5–5.
+- If a range's ends round to the same number, it's written once. The locale's `approximately` mark comes before it, unless the ends were exactly equal. If only one of them has its currency's places, they're left off, as in ≈1000 €. Ends that differ only in a hidden sign are both written, as in 5–5.
 - Each end of a range keeps its own sign and short form. If neither has a sign, the symbol and its spaces are written once, unless they're a single character: 3–5 € but $3 – $5. The separator gets spaces if either end has its own sign, symbol or short form, unless it already has one on either side.
 - Texts in a description are compared by how they look. Spaces, control and format characters, and other invisible ones don't count, all straight dashes are alike, and so are variants such as fullwidth forms.
 - A symbol's ends and its parentheses are judged by look too, so fullwidth parentheses count and wavy dashes don't. ➖ counts as a minus, but ➕ isn't a plus, and is accepted. Its controls, of which a tab is one, and its categories go by the characters as they were given.
