@@ -132,6 +132,8 @@ fn main() {
 
 A description is checked for ways in which it could show a reader another number, and refused if it has one. Examples are a pattern or a wording with a digit in its text, an invisible decimal separator, `0K` and `0 K` for different powers in any category or table, "." or " -" as the range separator, and the pattern `-0;0`. NOTES.md has the rules. They can't tell what a word means, so `0M` for thousands is accepted, and they don't know every pair of characters that look alike. They let numerals such as ² and ½ stand beside the digits.
 
+A description that starts from an included locale inherits its long forms, and is checked against them even if you never ask for one. So `Description { ..locales.en_us, minus: "minus " }` is refused, since each of those letters is in "thousand" or "million". To leave them out, add `long_forms: []`.
+
 ## What's left to you
 - **Right-to-left text** can make a range's ends swap places on a screen, move a sign, or display 1’234 as 234’1. The same goes for groups that are separated by an ordinary space, but not by a comma, a point or a no-break space. Nothing is added to prevent that in three cases:
   - The pattern in use has a direction mark in the text of either half, as fa_ir's patterns for money do. That locale arranges the direction itself, so even the symbol gets no marks.

@@ -1,3 +1,4 @@
+import locales { en_us }
 import numberformat { Description, Locale, Number, Options, PluralRules, ShortForm }
 import ./helpers { formatted }
 
@@ -91,6 +92,27 @@ test "a word can't stand for two powers, even in different tables" {
   expect refusal([millions], Description { ..german, short_forms: [row] })
     == "long_forms row for magnitude 6 has the same text as a row that stands for another power of ten"
   expect refusal([millions], Description { ..german, short_forms: [millions] }) == "accepted"
+}
+
+test "a description is checked against the long forms that it inherits, unless it leaves them out" {
+  billions = Description {
+    ..en_us,
+    short_forms: [ShortForm { magnitude: 12, pattern: "0 billion" }],
+  }
+
+  expect refusal(billions.long_forms, billions)
+    == "long_forms row for magnitude 9 has the same text as a row that stands for another power of ten"
+  expect refusal([], billions) == "accepted"
+
+  spelled = Description { ..en_us, minus: "minus " }
+  expect refusal(spelled.long_forms, spelled)
+    == "plain_pattern must write a negative number differently from a positive one"
+  expect refusal([], spelled) == "accepted"
+}
+
+test "a category's pattern can't have fewer zeros than its row's" {
+  expect refusal([ShortForm { magnitude: 7, pattern: "00 Millionen", one: "0 Million" }])
+    == "long_forms row for magnitude 7 must have the same count of zeros in all of its patterns"
 }
 
 test "a long word can't pass for a debt's mark, or for the one for approximately" {
