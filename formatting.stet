@@ -6,6 +6,7 @@ const no_break_space = "\u{a0}"
 const first_strong_isolate = "\u{2068}"
 const pop_isolate = "\u{2069}"
 const no_short_forms = ShortForms.empty()
+const magnitude_of_1000 = 3
 
 pub fn Locale.format(self, value: Number, options: Options = Options {}) -> Formatted {
   spec figure = @wanted_figure(value, options)
@@ -42,14 +43,15 @@ fn Locale.figure_for(self, value: Number, options: Options) -> Figure {
   claim if result.short_form is some(row) { @wanted_forms(options).rows.has(row) }
 
   layout = @pattern_for(options.style).layout
+  forms = @forms_for(options)
   rules = Rules {
-    precision: options.precision else default_precision(layout, options),
+    precision: options.precision else default_precision(value, layout, forms, options),
     rounding: options.rounding,
     min_integer_digits: options.min_integer_digits else layout.min_integer_digits,
     scale: if options.style is :percent { 2 } else { 0 },
   }
 
-  Figure(value, rules, @forms_for(options))
+  Figure(value, rules, forms)
 }
 
 fn Locale.forms_for(self, options: Options) -> read ShortForms {
@@ -57,10 +59,30 @@ fn Locale.forms_for(self, options: Options) -> read ShortForms {
   if options.is_long and not @long_forms.rows.is_empty() { @long_forms } else { @short_forms }
 }
 
-fn default_precision(layout: Layout, options: Options) -> Precision {
-  if options.is_compact { return :whole_or_significant(2) }
+fn default_precision(
+  value: Number,
+  layout: Layout,
+  forms: ShortForms,
+  options: Options,
+) -> Precision {
+  if options.is_compact { return compact_precision(value, forms, options) }
   if options.style.money() is some(currency) { return :places(currency.places, currency.places) }
   :places(layout.min_places, layout.max_places)
+}
+
+// An amount under 1000 keeps its currency's places, unless the table has a word for it once it's
+// rounded to them.
+fn compact_precision(value: Number, forms: ShortForms, options: Options) -> Precision {
+  if options.style.money() is some(currency) and value.magnitude() < magnitude_of_1000 {
+    places = currency.places
+    rounded = value.rounded(-places, options.rounding)
+    if not forms.has_word_for(rounded.magnitude()) { return :places(places, places) }
+
+    // Rounding carries it up to a word, so $999.995 is $1K and not $1.00K.
+    if not forms.has_word_for(value.magnitude()) { return :places(0, places) }
+  }
+
+  :whole_or_significant(2)
 }
 
 fn sign_of(figure: Figure, display: SignDisplay) -> Sign {

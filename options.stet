@@ -18,8 +18,8 @@ pub data Options {
   is_compact: Bool = false,
   // Whether a compact number uses the long forms, as in 1.2 thousand, if the locale has any.
   is_long: Bool = false,
-  // By default, a compact number has `:whole_or_significant(2)`, an amount has its currency's
-  // places, and any other number has those of the locale's pattern.
+  // By default, an amount has its currency's places, and any other number has those of the locale's
+  // pattern. A compact number has `:whole_or_significant(2)`, unless it's an amount under 1000.
   precision: Precision? = none,
   rounding: Round = :half_even,
   sign: SignDisplay = :negative,

@@ -125,6 +125,10 @@ pub fn ShortForms.row_for(self, magnitude: Int) -> read Row? {
   @rows.last_where(row => row.magnitude <= magnitude)
 }
 
+pub fn ShortForms.has_word_for(self, magnitude: Int) -> Bool {
+  @row_for(magnitude) is some(row) and row.power > 0
+}
+
 fn read_row(form: ShortForm, plurals: Plurals) -> Row fails ShortFormFault {
   magnitude = form.magnitude
   (usual, zeros) = read_wording(form.pattern, :other)

@@ -7,6 +7,8 @@ part of locale
 spec fn Locale.wanted_figure(self, value: Number, options: Options) -> Figure {
   layout = @pattern_of(options.style).layout
   usual: Precision = match options.style {
+    :currency(currency) | :accounting(currency) if options.is_compact =>
+      compact_amount_precision(value, currency.places, options.rounding, @wanted_forms(options))
     _ if options.is_compact => :whole_or_significant(2)
     :currency(currency) | :accounting(currency) => :places(currency.places, currency.places)
     :plain | :percent => :places(layout.min_places, layout.max_places)
@@ -20,6 +22,23 @@ spec fn Locale.wanted_figure(self, value: Number, options: Options) -> Figure {
   }
 
   Figure(value, rules, @wanted_forms(options))
+}
+
+// Under 1000, an amount has its currency's places, so long as that doesn't cost it a word.
+spec fn compact_amount_precision(
+  value: Number,
+  places: Size,
+  mode: Round,
+  forms: ShortForms,
+) -> Precision {
+  if value.digits.size + value.exponent > 3 { return :whole_or_significant(2) }
+  if word_power(value.rounded(-places, mode), forms) == 0 { return :places(places, places) }
+  if word_power(value, forms) == 0 { :places(0, places) } else { :whole_or_significant(2) }
+}
+
+// The power of ten that a number's word stands for, which is 0 if it has none.
+spec fn word_power(number: Number, forms: ShortForms) -> Int {
+  forms.row_for(number.magnitude())?.power else 0
 }
 
 spec fn Locale.wanted_forms(self, options: Options) -> ShortForms {

@@ -78,8 +78,8 @@ const afghani = "\u{60b}"
 const right_to_left_symbols: List<Text> = [dirham, afghani]
 const symbols: List<Text> = ["$", "US$", "CHF", dirham, afghani]
 
-// A rounded value in millionths, and the band that it's shown in.
-data Rounded { amount: Int, band: Band }
+// A rounded value in millionths, and the band and the precision that it's shown with.
+data Rounded { amount: Int, band: Band, precision: Precision }
 
 fn model(millionths: Int, options: Options) -> List<Part> {
   with_isolates(write_number(round(millionths, options), options))
@@ -152,15 +152,23 @@ fn round(millionths: Int, options: Options) -> Rounded {
   exact = if options.style is :percent { millionths * 100 } else { millionths }
 
   bands = if options.is_long { long_bands } else { short_bands }
+  precision = precision_of(options)
+
+  // An amount under 1000 is as it would be if it weren't compact, unless that's in a labeled band.
+  is_money = options.style is :currency(_) | :accounting(_)
+  if options.is_compact and is_money and options.precision is none and exact.abs() < 1000 * one {
+    in_full = round(millionths, Options { ..options, is_compact: false })
+    if in_full.amount.abs() < bands[1].from * one { return in_full }
+  }
 
   // Try each band on the exact value, and keep the first one that the result doesn't outgrow.
   for at, band in bands {
-    amount = round_in(exact, band.divisor * one, precision_of(options), options.rounding)
+    amount = round_in(exact, band.divisor * one, precision, options.rounding)
     if options.is_compact and bands.get(at + 1) is some(next) and amount.abs() >= next.from * one {
       continue
     }
 
-    return Rounded { amount, band }
+    return Rounded { amount, band, precision }
   }
 
   panic("the last band takes any number")
@@ -184,7 +192,7 @@ fn write_digits(rounded: Rounded, options: Options) -> List<Part> {
   unit = rounded.band.divisor * one
   whole = amount / unit
   var fraction: Text = "{unit + amount % unit}"[1..].trim_end_chars("0")
-  match precision_of(options) {
+  match rounded.precision {
     :places(least, _) => fraction = fraction.pad_end(least, '0')
     :significant(least, _) => while significant_digits(whole, fraction) < least {
       fraction.push('0')
