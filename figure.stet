@@ -99,6 +99,15 @@ pub fn Figure.is_zero(self) -> Bool {
   @integer.all(digit => digit == 0) and @fraction.all(digit => digit == 0)
 }
 
+// Whether `whole` has no places, and this is the same figure with zeros for its places.
+pub fn Figure.only_adds_zeros_to(self, whole: Figure) -> Bool {
+  whole.fraction.is_empty()
+    and @integer == whole.integer
+    and @fraction.all(digit => digit == 0)
+    and @is_negative == whole.is_negative
+    and @short_form == whole.short_form
+}
+
 fn form_for(number: Number, rules: Rules, forms: ShortForms) -> read Row? {
   if number.is_zero() { none } else { forms.row_for(number.magnitude() + rules.scale) }
 }

@@ -10,10 +10,10 @@ pub fn Locale.format_range(
   end: Number,
   options: Options = Options {},
 ) -> Formatted {
-  spec from = @wanted_figure(start, options)
-  spec to = @wanted_figure(end, options)
+  spec from = @wanted_end(start, end, options)
+  spec to = @wanted_end(end, start, options)
 
-  // Each end is rounded as `format` rounds it, and one is left out only if it's the same in full.
+  // Each end is rounded as `format` rounds it, and one is left out only if it's the same number.
   claim if from != to { result.text.bytes == @range_text(from, to, options) }
   claim if from == to {
     result.text.bytes
@@ -43,8 +43,7 @@ pub fn Locale.format_range(
     )
   }
 
-  first = @figure_for(start, options)
-  second = @figure_for(end, options)
+  (first, second) = @range_ends(start, end, options)
 
   var out = Formatted()
   if first == second {
@@ -74,6 +73,18 @@ pub fn Locale.format_range(
   }
 
   out
+}
+
+// Where there's no word for 1000, an amount may round up to 1000.00 while the other end is 1000.
+// Those are one number, and both get the shorter figure.
+fn Locale.range_ends(self, start: Number, end: Number, options: Options) -> (Figure, Figure) {
+  claim result.0 == @wanted_end(start, end, options)
+  claim result.1 == @wanted_end(end, start, options)
+
+  var first = @figure_for(start, options), second = @figure_for(end, options)
+  if first.only_adds_zeros_to(second) { first.fraction.clear() }
+  if second.only_adds_zeros_to(first) { second.fraction.clear() }
+  (first, second)
 }
 
 // As in ICU, one character is repeated and more are shared, so it's $3 – $5 but 3–5 €.

@@ -62,6 +62,14 @@ spec fn Locale.noun_category(self, figure: Figure) -> PluralCategory {
   @plurals.wanted_category(integer, figure.fraction[passed..], power)
 }
 
+// A range's end is as `format` has it, but 1000.00 becomes 1000 if that's the other end.
+spec fn Locale.wanted_end(self, value: Number, other_end: Number, options: Options) -> Figure {
+  own = @wanted_figure(value, options)
+  other = @wanted_figure(other_end, options)
+  is_whole = every digit in own.fraction { digit == 0 }
+  if is_whole and other == Figure { ..own, fraction: [] } { other } else { own }
+}
+
 // Two ends that differ. Each has its own sign and short form, and only a longer symbol is shared.
 spec fn Locale.range_text(self, first: Figure, second: Figure, options: Options) -> [u8] {
   unsigned = @pattern_of(options.style).unsigned

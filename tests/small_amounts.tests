@@ -117,3 +117,18 @@ test "a noun goes by the places that are shown" {
   expect english("1", options) == text
   expect Locale(en_us).plural_category(Number.of_int(1), options) == category
 }
+
+fn german_range(start: Str, end: Str) -> Text {
+  Locale(de_de).format_range(Number.parse(start), Number.parse(end), euros).text
+}
+
+// With no word for 1000, one end can come to 1000,00 and the other to 1000.
+test german_range {
+  "999.995", "1000"    => "≈1000\u{a0}€"
+  "1000.4", "999.995"  => "≈1000\u{a0}€"
+  "-1000", "-999.995"  => "≈-1000\u{a0}€"
+  "999.995", "999.999" => "≈1000,00\u{a0}€"
+  "999.99", "1000"     => "999,99–1000\u{a0}€"
+  "999.995", "1001"    => "1000,00–1001\u{a0}€"
+  "-999.995", "1000"   => "-1000,00\u{a0}€ – 1000\u{a0}€"
+}
