@@ -73,6 +73,8 @@ fn default_precision(
 // An amount under 1000 keeps its currency's places, unless the table has a word for it once it's
 // rounded to them.
 fn compact_precision(value: Number, forms: ShortForms, options: Options) -> Precision {
+  claim result == wanted_compact_precision(value, forms, options)
+
   if options.style.money() is some(currency) and value.magnitude() < magnitude_of_1000 {
     places = currency.places
     rounded = value.rounded(-places, options.rounding)

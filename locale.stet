@@ -16,7 +16,7 @@ import ./operands { Operands }
 import ./options { Options, SignDisplay, Style }
 import ./pattern { Affixes, InvalidPattern, Layout, Pattern, Sign, Token }
 import ./plurals { InvalidPluralRule, PluralCategory, PluralRules, Plurals }
-import ./precision { Precision }
+import ./precision { Precision, PrecisionCase }
 import ./short_forms { InvalidShortForm, Row, ShortForm, ShortFormFault, ShortForms, Wording }
 
 // Digits, marks and patterns that are left out are those of English. Patterns are written as in

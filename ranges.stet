@@ -10,10 +10,10 @@ pub fn Locale.format_range(
   end: Number,
   options: Options = Options {},
 ) -> Formatted {
-  spec from = @wanted_end(start, end, options)
-  spec to = @wanted_end(end, start, options)
+  spec from = @range_ends(start, end, options).0
+  spec to = @range_ends(start, end, options).1
 
-  // Each end is rounded as `format` rounds it, and one is left out only if it's the same number.
+  // Both ends are written, unless they're the same in full. `range_ends` claims what they are.
   claim if from != to { result.text.bytes == @range_text(from, to, options) }
   claim if from == to {
     result.text.bytes
@@ -78,6 +78,7 @@ pub fn Locale.format_range(
 // Where there's no word for 1000, an amount may round up to 1000.00 while the other end is 1000.
 // Those are one number, and both get the shorter figure.
 fn Locale.range_ends(self, start: Number, end: Number, options: Options) -> (Figure, Figure) {
+  // Each end is rounded as `format` rounds it.
   claim result.0 == @wanted_end(start, end, options)
   claim result.1 == @wanted_end(end, start, options)
 

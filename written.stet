@@ -3,19 +3,18 @@
 
 part of locale
 
-// The digits and the short form that the options ask for. `Figure.new` claims what they're worth.
+// The digits and the short form that the options ask for. `Figure.new` claims what they're worth,
+// and `compact_precision` has claims of its own.
 spec fn Locale.wanted_figure(self, value: Number, options: Options) -> Figure {
   layout = @pattern_of(options.style).layout
-  usual: Precision = match options.style {
-    :currency(currency) | :accounting(currency) if options.is_compact =>
-      compact_amount_precision(value, currency.places, options.rounding, @wanted_forms(options))
-    _ if options.is_compact => :whole_or_significant(2)
+  precision: Precision = options.precision else match options.style {
+    _ if options.is_compact => compact_precision(value, @wanted_forms(options), options)
     :currency(currency) | :accounting(currency) => :places(currency.places, currency.places)
     :plain | :percent => :places(layout.min_places, layout.max_places)
   }
 
   rules = Rules {
-    precision: options.precision else usual,
+    precision,
     rounding: options.rounding,
     min_integer_digits: options.min_integer_digits else layout.min_integer_digits,
     scale: if options.style is :percent { 2 } else { 0 },
@@ -25,14 +24,18 @@ spec fn Locale.wanted_figure(self, value: Number, options: Options) -> Figure {
 }
 
 // Under 1000, an amount has its currency's places, so long as that doesn't cost it a word.
-spec fn compact_amount_precision(
+spec fn wanted_compact_precision(
   value: Number,
-  places: Size,
-  mode: Round,
   forms: ShortForms,
-) -> Precision {
+  options: Options,
+) -> PrecisionCase {
+  :currency(currency) | :accounting(currency) = options.style else return :whole_or_significant(2)
   if value.digits.size + value.exponent > 3 { return :whole_or_significant(2) }
-  if word_power(value.rounded(-places, mode), forms) == 0 { return :places(places, places) }
+  places = currency.places
+  if word_power(value.rounded(-places, options.rounding), forms) == 0 {
+    return :places(places, places)
+  }
+
   if word_power(value, forms) == 0 { :places(0, places) } else { :whole_or_significant(2) }
 }
 
