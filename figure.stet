@@ -23,6 +23,11 @@ pub fn Figure.new(value: Number, rules: Rules, forms: ShortForms) -> Figure {
   claim wanted.units(last_place) == if result.is_negative { -count } else { count }
   claim result.integer.size >= max(rules.min_integer_digits, 1)
 
+  // It has the places that the rounded value needs, and no more unless the precision asks for them.
+  spec needed = if wanted.is_zero() { 0 } else { power - rules.scale - wanted.exponent }
+  claim if rules.precision is :places(least, _) { result.fraction.size == max(least, needed) }
+  claim if rules.precision is :whole_or_significant(_) { result.fraction.size == max(0, needed) }
+
   // It never shows 1000K where there's an M, and nor does it show 0.9M.
   claim every row in forms.rows {
     (result.short_form is some(chosen) and row.magnitude <= chosen.magnitude)
@@ -132,6 +137,7 @@ fn lay_out(
   spec rest = result.1
   spec magnitude = number.magnitude() - unit
   claim whole.size >= max(min_integer_digits, 1) and rest.size >= min_places
+  claim rest.size == max(min_places, if number.is_zero() { 0 } else { unit - number.exponent })
   claim number.is_multiple_of(unit - rest.size)
   claim number.units(unit - rest.size)
     == if number.is_negative { -value_of(whole + rest) } else { value_of(whole + rest) }

@@ -42,6 +42,17 @@ fn Locale.figure_for(self, value: Number, options: Options) -> Figure {
   claim result == @wanted_figure(value, options)
   claim if result.short_form is some(row) { @wanted_forms(options).rows.has(row) }
 
+  // Unless a precision is given, no amount shows a fraction of its currency's smallest unit.
+  claim if options.precision is none and options.style.money() is some(currency) {
+    result.fraction.size - (result.short_form?.power else 0) <= currency.places
+  }
+
+  // One under 1000 is rounded to its currency's places and shows them all, if the table has no word
+  // for it before or after that.
+  claim if options.precision is none and options.style.money() is some(currency) {
+    is_in_full_if_small(result, value, currency.places, options.rounding, @wanted_forms(options))
+  }
+
   layout = @pattern_for(options.style).layout
   forms = @forms_for(options)
   rules = Rules {

@@ -11,7 +11,7 @@ import ./appearance {
 import ./figure { Figure, Rules }
 import ./formatted { Formatted, PartKind }
 import ./grouping
-import ./number { Digit, Number }
+import ./number { Digit, Number, value_of }
 import ./operands { Operands }
 import ./options { Options, SignDisplay, Style }
 import ./pattern { Affixes, InvalidPattern, Layout, Pattern, Sign, Token }

@@ -39,6 +39,23 @@ spec fn wanted_compact_precision(
   if word_power(value, forms) == 0 { :places(0, places) } else { :whole_or_significant(2) }
 }
 
+spec fn is_in_full_if_small(
+  figure: Figure,
+  value: Number,
+  places: Size,
+  mode: Round,
+  forms: ShortForms,
+) -> Bool {
+  if value.digits.size + value.exponent > 3 or word_power(value, forms) > 0 { return true }
+  rounded = value.rounded(-places, mode)
+  count = value_of(figure.integer + figure.fraction)
+  if word_power(rounded, forms) == 0 {
+    (figure.short_form?.power else 0) == 0
+      and figure.fraction.size == places
+      and rounded.units(-places) == if figure.is_negative { -count } else { count }
+  }
+}
+
 // The power of ten that a number's word stands for, which is 0 if it has none.
 spec fn word_power(number: Number, forms: ShortForms) -> Int {
   forms.row_for(number.magnitude())?.power else 0
