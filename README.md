@@ -46,7 +46,11 @@ A Number comes from `Number.parse("-1.5e3")`, `of_int`, `of_decimal` or `of_floa
 | `is_grouped` | `true` or `false` |
 | `min_integer_digits` | That of the locale's pattern, or a count to pad to with zeros |
 
-The usual precision is the currency's places for money, and otherwise the places in the locale's pattern. For a compact number it's `:whole_or_significant(2)`, which gives 1.2K, 12K and 123K. A precision whose `min` is above its `max`, or that has no significant digits, is the caller's mistake, and panics. `Precision.of(…)` returns none for it instead.
+The usual precision is the currency's places for money, and otherwise the places in the locale's pattern. For a compact number it's `:whole_or_significant(2)`, which gives 1.2K, 12K and 123K.
+
+A compact amount under 1000, of either sign, is the exception. It's rounded to its currency's places and shows them all, so a column reads $1.50, $19.99, $750.50 and $1.2K. Each end of a range goes by its own amount. An amount still gets a word if the table has one for it once it's rounded, so $999.995 is $1K, and a row for hundreds is still used. To have $1.5 and $20 instead, give the precision `:whole_or_significant(2)`.
+
+A precision whose `min` is above its `max`, or that has no significant digits, is the caller's mistake, and panics. `Precision.of(…)` returns none for it instead.
 
 ## Your own nouns
 `plural_category` says which form of a noun goes with a number, as `format` shows it with the same options. It's `:zero`, `:one`, `:two`, `:few`, `:many` or `:other`.
@@ -146,13 +150,14 @@ These hold for any call that returns. They start from a Number, and from the pat
 - A Locale has the digits, marks and separators that you described, and its ten digits are different characters.
 - `Currency(…)` succeeds for exactly the symbols that the list above allows, and keeps your symbol and places. That takes a symbol's look as given: which characters are invisible, or look like a sign or a parenthesis, is only tested. A Currency that's read from JSON or bytes is checked on every read.
 - The digits that are chosen, read with their short form, are the exact value rounded once, with the precision, mode and style of the options. That goes for each end of a range too. Rounding never flips a sign, and moves a value by less than one step, or by at most half of one in the `half_` modes.
+- Unless you give a precision, no amount shows a fraction of its currency's smallest unit, compact or not. One under 1000 is rounded to its currency's places and shows exactly that many, with no word, so long as the table has no word for it before or after that rounding.
 - The short form is from the table that the options ask for, and fits the rounded value. The whole part is never large enough for a later row of the table, as 1000K would be, or too small for its own, as 0.9M would be.
 - The word is that row's wording for the category of the digits that are written beside it, or else the row's `pattern`. That goes for each end of a range too. The category is that of the first rule that holds in exact arithmetic, for any number of digits.
 - `plural_category` judges the digits that `format` shows with the same options, with their point moved by the word's power of ten, which is also `e` and `c`.
 - The parts of any result join to exactly its text, and none is empty.
 - A number's text is exactly the pattern's text for its sign, around the short form's word, around the grouped digits. The negative pattern is used exactly when the rounded value is negative and the sign isn't hidden. That a reader would take that pattern for a debt is only tested.
 - A currency's symbol is written between U+2068 and U+2069 exactly when it's right-to-left and the pattern has no direction mark, as NOTES.md defines those.
-- A range's text has both ends in order, each with its own sign and short form, and the separator between them. It has just one end only if both come out the same, and then it has the mark for approximately unless the values were equal.
+- A range's text has both ends in order, each with its own sign and short form, and the separator between them. It has just one end only if both come out the same, or as 1000.00 and 1000, and then it has the mark for approximately unless the values were equal.
 - The only digits in the text of a number or a range are the chosen ones, in order, whatever description was accepted. That counts the locale's digits and the decimal digits of every script, and supposes that your currency symbol has none.
 - The `integer`, `decimal` and `fraction` parts, taken together, are exactly the chosen digits and their decimal separator.
 - The groups have the locale's sizes, and cover every digit.
@@ -163,7 +168,7 @@ These hold for any call that returns. They start from a Number, and from the pat
 - Which reason a refused symbol gets, and that an accepted one doesn't give a credit a sign. Every symbol of up to four characters from a small alphabet is tried, and so is each assigned character by itself.
 - That the marks keep an amount in order on a screen. With what's between them set aside, numbers and ranges must be the same as with a neutral symbol. No test lays the text out.
 - That a very long description or symbol is checked quickly.
-- Which label each part has, how many zeros pad a number, and which symbols get a no-break space. Numbers and ranges, labels and all, and nouns' categories are compared with a model in whole-number arithmetic, and each locale's output is read back to the same number.
+- Which label each part has, how many zeros pad a number (apart from the places of an amount under 1000), and which symbols get a no-break space. Numbers and ranges, labels and all, and nouns' categories are compared with a model in whole-number arithmetic, and each locale's output is read back to the same number.
 - The ten locales, against texts and categories from ICU 72.
 - That formatting doesn't panic. Some sums and indexes are checked as it runs.
 
