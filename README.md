@@ -146,25 +146,25 @@ A description that starts from an included locale inherits its long forms, and i
 - **Sizes.** Nothing limits the places or the padding that you ask for, or the length of a description's texts, and a long mark is written each time that it's used. Each comparison in a plural rule may read all of a number's digits, so 10,000 of them take about ten seconds on 100,000 digits. If those come from someone you don't trust, limit them, or they can use up the memory or the time.
 
 ## What's proved
-These hold for any call that returns. They start from a Number, and from the patterns, tables and plural rules as `Locale(…)` read them. "Short form" here covers long ones too.
-- A Locale has the digits, marks and separators that you described, and its ten digits are different characters.
-- `Currency(…)` succeeds for exactly the symbols that the list above allows, and keeps your symbol and places. That takes a symbol's look as given: which characters are invisible, or look like a sign or a parenthesis, is only tested. A Currency that's read from JSON or bytes is checked on every read.
-- The digits that are chosen, read with their short form, are the exact value rounded once, with the precision, mode and style of the options. That goes for each end of a range too. Rounding never flips a sign, and moves a value by less than one step, or by at most half of one in the `half_` modes.
-- Unless you give a precision, no amount shows a fraction of its currency's smallest unit, compact or not. One under 1000 is rounded to its currency's places and shows exactly that many, with no word, so long as the table has no word for it before or after that rounding.
+These hold for any call that returns. They suppose that your number, patterns, tables and plural rules were read correctly, which is only tested. "Short form" here covers long ones too.
+- A Locale has the digits, marks and separators that you described, and its ten digits are different characters. That they read as zero to nine isn't proved, and isn't always checked, so give them in that order: "一二三四五六七八九〇" is accepted, and writes 5 as 六 (six).
+- `Currency(…)` succeeds for exactly the symbols that the table under "Currencies" allows, and keeps your symbol and places. Which characters are invisible, or look like a sign or a parenthesis, is only tested. A Currency that's read from JSON or bytes is checked on every read.
+- The digits that are shown, read with their short form, are the exact value rounded once, with the precision, mode and style of the options. That goes for each end of a range too. Rounding never flips a sign, and moves a value by less than one step, or by at most half of one in the `half_` modes.
+- Unless you give a precision, no amount shows a fraction of its currency's smallest unit, compact or not. If the table has no word for an amount under 1000, before or after it's rounded to its currency's places, then `format` shows exactly those places and no word.
 - The short form is from the table that the options ask for, and fits the rounded value. The whole part is never large enough for a later row of the table, as 1000K would be, or too small for its own, as 0.9M would be.
 - The word is that row's wording for the category of the digits that are written beside it, or else the row's `pattern`. That goes for each end of a range too. The category is that of the first rule that holds in exact arithmetic, for any number of digits.
 - `plural_category` judges the digits that `format` shows with the same options, with their point moved by the word's power of ten, which is also `e` and `c`.
 - The parts of any result join to exactly its text, and none is empty.
-- A number's text is exactly the pattern's text for its sign, around the short form's word, around the grouped digits. The negative pattern is used exactly when the rounded value is negative and the sign isn't hidden. That a reader would take that pattern for a debt is only tested.
+- A number's text is its grouped digits, its short form's word, the pattern's text for its sign and any no-break space for the symbol, each in its place. The negative pattern is used exactly when the rounded value is negative and the sign isn't hidden. That a reader would take that pattern for a debt is only tested.
 - A currency's symbol is written between U+2068 and U+2069 exactly when it's right-to-left and the pattern has no direction mark, as NOTES.md defines those.
-- A range's text has both ends in order, each with its own sign and short form, and the separator between them. It has just one end only if both come out the same, or as 1000.00 and 1000, and then it has the mark for approximately unless the values were equal.
-- The only digits in the text of a number or a range are the chosen ones, in order, whatever description was accepted. That counts the locale's digits and the decimal digits of every script, and supposes that your currency symbol has none.
-- The `integer`, `decimal` and `fraction` parts, taken together, are exactly the chosen digits and their decimal separator.
+- A range's text has both ends in order, each with its own sign and short form, and the separator between them. It's written as one number only if both ends round to that number, and then it has the mark for approximately unless the values were equal.
+- No description adds a digit to the text of a number or a range, or drops or moves one. That counts the locale's digits and the decimal digits of every script, but not other numerals, such as ½ and 十. It supposes that your currency symbol has no digit.
+- The `integer`, `decimal` and `fraction` parts, taken together, are exactly the number's digits and their decimal separator.
 - The groups have the locale's sizes, and cover every digit.
 
 ## What's only tested
 - Reading numbers, patterns, short and long forms, plural rules and descriptions, and refusing bad ones. That includes which category a rule or a pattern was given for, and that a row's wordings all stand for one power of ten. Every text of up to six characters from a small alphabet is compared with a plain reader of numbers.
-- That signs, separators and words can be seen and told apart. Awkward descriptions are generated, and in each one that's accepted, a set of numbers and ranges must all look different. Every text of up to four characters from a small alphabet is put around a number and between a range's ends, and mustn't change the sign or size that a plain reader finds. Unicode's numerals, marks and invisible characters are tried as digits.
+- That signs, separators and words can be seen and told apart. Awkward descriptions are generated, and in each one that's accepted, a set of numbers and ranges must all look different. Every text of up to four characters from a small alphabet is put around a number and between a range's ends, and mustn't change the sign or size that a plain reader finds. Some of Unicode's numerals, and its marks and invisible characters, are tried as digits.
 - Which reason a refused symbol gets, and that an accepted one doesn't give a credit a sign. Every symbol of up to four characters from a small alphabet is tried, and so is each assigned character by itself.
 - That the marks keep an amount in order on a screen. With what's between them set aside, numbers and ranges must be the same as with a neutral symbol. No test lays the text out.
 - That a very long description or symbol is checked quickly.
