@@ -1,9 +1,5 @@
 # Notes
 
-## Open questions about the spec
-- **Should a compact amount under 1000 go without a word even where its table has one for it?** The ticket on small amounts says "with no word", but rule 2 says that the row is the one for the rounded value, and the rule is kept. So $999.995 is $1K and not $1000.00, and a table with a row for hundreds still writes $150 as $1.5h. No included locale has a row below 1000.
-- **Is an amount "under 1000" before it's rounded, or after?** Before. That only shows where there's no word for 1000: in de_de's short forms, 999.995 is 1000,00 €, though 1000 is 1000 €.
-
 ## Rules that must always hold
 1. The number that I see is my exact value, rounded once, in the way that I asked for.
 2. I never see 1000K where my locale has 1M, or 1000 thousand where it has 1 million. The row is the one for the rounded value, in either table.
@@ -35,6 +31,7 @@
 - Four digits of a compact number aren't grouped, so it's 1000T but 10,000T. That goes for an amount that keeps its currency's places too.
 - A compact amount is the short form inside the currency pattern.
 - With no precision, a compact amount under 1000, of either sign, has the digits that it would have if it weren't compact, and no word. Each end of a range goes by its own amount. The exception is an amount whose table has a word for it once it's rounded to its currency's places, which gets that word and isn't padded with zeros after the point.
+- Whether an amount is under 1000 is judged before it's rounded. So in de_de's short forms, 999.995 is 1000,00 €, though 1000 is 1000 €.
 - A currency's symbol gets a no-break space where a letter or a punctuation mark would touch the number, as in CHF 5.00.
 - A symbol is right-to-left if it has U+200F, or any character in U+0590–08FF, U+FB1D–FDFF, U+FE70–FEFC, U+10800–10FFF or U+1E800–1EFFF. The marks around it decide nothing else: the no-break space, and whether a range shares its symbol, go by the symbol without them.
 - The direction marks are U+061C, U+200E, U+200F, U+202A–202E and U+2066–2069. One in either half of the pattern in use leaves the symbol unmarked for every sign. One in the locale's minus or plus doesn't count.
