@@ -25,3 +25,18 @@ test "a 64-bit float keeps all its digits, even if it equals a 32-bit one" {
   number = Number.of_float(19.989999771118164)
   expect written(number, Options { ..dollars, rounding: :down }) == "$19.98"
 }
+
+// NaN and the infinities print as words.
+fn number_in(printed: Str) -> Number? {
+  Number.parse(printed) catch _ { none }
+}
+
+test "any 32-bit float is the number that it prints as" (bits: u32) {
+  value = F32.from_bits(bits)
+  expect Number.of_float(value) == number_in("{value}")
+}
+
+test "any 64-bit float is the number that it prints as" (bits: u64) {
+  value = F64.from_bits(bits)
+  expect Number.of_float(value) == number_in("{value}")
+}
