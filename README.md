@@ -32,7 +32,7 @@ fn main() {
 `Number.parse`, `Currency(…)` and `Locale(…)` fail with a reason if their input is bad, and `format`, `format_range` and `plural_category` don't fail. Make a Locale once, and reuse it. demo/main.stet is a longer example, which `stet build demo/main.stet -o tmp/demo` builds.
 
 ## Values
-A Number comes from `Number.parse("-1.5e3")`, `of_int`, `of_decimal` or `of_float`. A float counts as the digits that it prints as, and NaN and the infinities give none. `parse` refuses an exponent beyond ±10,000, since a few bytes could then ask for gigabytes. Pass `max_exponent` to change that.
+A Number comes from `Number.parse("-1.5e3")`, `of_int`, `of_decimal` or `of_float`. An F32 or an F64 counts as the digits that it prints as, and NaN and the infinities give none. `parse` refuses an exponent beyond ±10,000, since a few bytes could then ask for gigabytes. Pass `max_exponent` to change that.
 
 ## Options
 | Field | Choices, with the default first |
@@ -163,7 +163,7 @@ These hold for any call that returns. They suppose that your number, patterns, t
 - The groups have the locale's sizes, and cover every digit.
 
 ## What's only tested
-- Reading numbers, patterns, short and long forms, plural rules and descriptions, and refusing bad ones. That includes which category a rule or a pattern was given for, and that a row's wordings all stand for one power of ten. Every text of up to six characters from a small alphabet is compared with a plain reader of numbers.
+- Reading numbers, patterns, short and long forms, plural rules and descriptions, and refusing bad ones. That includes which category a rule or a pattern was given for, and that a row's wordings all stand for one power of ten. Every text of up to six characters from a small alphabet is compared with a plain reader of numbers, and generated floats of both sizes with the digits that they print as.
 - That signs, separators and words can be seen and told apart. Awkward descriptions are generated, and in each one that's accepted, a set of numbers and ranges must all look different. Every text of up to four characters from a small alphabet is put around a number and between a range's ends, and mustn't change the sign or size that a plain reader finds. Some of Unicode's numerals, and its marks and invisible characters, are tried as digits.
 - Which reason a refused symbol gets, and that an accepted one doesn't give a credit a sign. Every symbol of up to four characters from a small alphabet is tried, and so is each assigned character by itself.
 - That the marks keep an amount in order on a screen. With what's between them set aside, numbers and ranges must be the same as with a neutral symbol. No test lays the text out.

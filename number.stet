@@ -49,9 +49,9 @@ pub fn Number.of_int(value: Int) -> Number { from_printed("{value}") }
 pub fn Number.of_decimal<D: Decimal>(value: D) -> Number { from_printed(value.text()) }
 
 // Takes the digits that the float prints as, so 0.1 is exactly a tenth. Returns none for NaN or an
-// infinity.
-pub fn Number.of_float(value: F64) -> Number? {
-  if value.is_finite() { from_printed("{value}") } else { none }
+// infinity. It's generic because an F32 prints as other digits once it's widened to an F64.
+pub fn Number.of_float<F: Float + Number>(value: F) -> Number? {
+  if F64(value).is_finite() { from_printed("{value}") } else { none }
 }
 
 pub fn Number.is_zero(self) -> Bool { @digits.is_empty() }
