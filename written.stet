@@ -90,15 +90,31 @@ spec fn Locale.wanted_end(self, value: Number, other_end: Number, options: Optio
   if is_whole and other == Figure { ..own, fraction: [] } { other } else { own }
 }
 
+// Whether either end has a sign, or their digits count different powers of ten.
+spec fn Locale.must_stand_alone(self, first: Figure, second: Figure, options: Options) -> Bool {
+  unsigned = @pattern_of(options.style).unsigned
+  is_signed(first, options)
+    or is_signed(second, options)
+    or tokens_have_plus(unsigned.prefix)
+    or tokens_have_plus(unsigned.suffix)
+    or (first.short_form?.power else 0) != (second.short_form?.power else 0)
+}
+
+spec fn tokens_have_plus(tokens: [Token]) -> Bool {
+  any token in tokens {
+    token is :plus
+      or (token is :literal(char)
+        and Int(char) is 0x2b | 0x207a | 0x208a | 0xfb29 | 0xfe62 | 0xff0b)
+  }
+}
+
 // Two ends that differ. Each has its own sign and short form, and only a longer symbol is shared.
 spec fn Locale.range_text(self, first: Figure, second: Figure, options: Options) -> [u8] {
   unsigned = @pattern_of(options.style).unsigned
   prefix = @prefix_text(unsigned.prefix, options.style)
   suffix = @suffix_text(unsigned.suffix, options.style)
   marks = if @is_isolated(options.style) { 2 } else { 0 }
-  if is_signed(first, options)
-      or is_signed(second, options)
-      or utf8_chars(prefix + suffix).size - marks == 1 {
+  if @must_stand_alone(first, second, options) or utf8_chars(prefix + suffix).size - marks == 1 {
     return @number_text(first, options) + @separator_text(true) + @number_text(second, options)
   }
 

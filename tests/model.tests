@@ -116,7 +116,7 @@ fn write_range(start: Int, end: Int, options: Options) -> List<Part> {
   spaced_dash = [literal(" ")] + dash + [literal(" ")]
   has_sign = [first, second].any(side => sign_of(side.amount, options.sign) is not :blank)
   symbol_size = with_symbol([], options.style).sum(part => part.text.char_count())
-  if has_sign or symbol_size == 1 {
+  if has_sign or first.band.divisor != second.band.divisor or symbol_size == 1 {
     return write_number(first, options) + spaced_dash + write_number(second, options)
   }
 

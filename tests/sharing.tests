@@ -2,6 +2,8 @@
 
 import locales { de_de, en_us, es_es, fr_fr }
 import numberformat { Currency, Description, Locale, Number, Options }
+import unicode
+import ./helpers { chars_in, formatted }
 
 const compact = Options { is_compact: true }
 const euros = Options { ..compact, style: :currency(Currency("€")) }
@@ -47,4 +49,15 @@ test "each end keeps the pattern's plus" {
   result = Locale(signed).format_range(Number.of_int(3), Number.of_int(5), dollars)
   expect result.text == "+$3.00 – +$5.00"
   expect result.parts.count(part => part.kind is :plus) == 2
+}
+
+test "however a pattern writes a plus, each end is as it would be alone" {
+  variants = chars_in("S").filter(char => unicode.nfkc("{char}") == "+")
+  for plus in variants.map(char => "'{char}'") + ["+"] {
+    positive = each("{plus}0%", "%{plus}0", "0{plus}%", "0 %{plus}")
+    description = Description { percent_pattern: "{positive};-0%", plus: each("+", "▲") }
+    options = Options { ..percent, sign: each(:negative, :always, :except_zero, :hidden) }
+    expect range(description, "0", "0.05", options)
+      == "{formatted("0", options, description)} – {formatted("0.05", options, description)}"
+  }
 }
