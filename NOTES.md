@@ -38,7 +38,7 @@
 - A plus sign goes where the pattern's minus does, or first if it has none. A positive pattern that already has a plus gets no other.
 - A range's ends are rounded separately, and written in the order given, even if the first is larger.
 - If a range's ends round to the same number, it's written once. The locale's `approximately` mark comes before it, unless the ends were exactly equal. If only one of them has its currency's places, they're left off, as in ≈1000 €. Ends that differ only in a hidden sign are both written, as in 5–5.
-- Each end of a range keeps its own sign and short form. If neither has a sign, the symbol and its spaces are written once, unless they're a single character: 3–5 € but $3 – $5. The separator gets spaces if either end has its own sign, symbol or short form, unless it already has one on either side.
+- Each end of a range keeps its own sign and short form. Each is written as it would be alone if either has a sign, if the pattern writes a plus, if only one has a word, or if their words stand for different powers of ten. A plus in quotes counts, and so do variants such as ＋. Otherwise the symbol and its spaces are written once, unless they're a single character: 3–5 € but $3 – $5. The separator gets spaces if either end has its own sign, symbol or short form, unless it already has one on either side.
 - Texts in a description are compared by how they look. Spaces, control and format characters, and other invisible ones don't count, all straight dashes are alike, and so are variants such as fullwidth forms.
 - A symbol's ends and its parentheses are judged by look too, so fullwidth parentheses count and wavy dashes don't. ➖ counts as a minus, but ➕ isn't a plus, and is accepted. Its controls, of which a tab is one, and its categories go by the characters as they were given.
 - A locale needs ten digits that look different. Each is a letter, a numeral or a picture, and not punctuation, an accent or an operator. One that reads as a number, as ² does, has to stand for that number.

@@ -143,6 +143,7 @@ A description that starts from an included locale inherits its long forms, and i
   - The pattern in use has a direction mark in the text of either half, as fa_ir's patterns for money do. That locale arranges the direction itself, so even the symbol gets no marks.
   - A description has right-to-left text of its own, in its digits, marks, patterns, short forms or long forms.
   - You put the result in a right-to-left paragraph, or after right-to-left text.
+- **A compact range with no symbol** can be misread if its first end has no word. 500 to 900,000 is "500 – 900K", which a reader may take to start at 500K. An amount repeats its symbol to prevent that, as in "25,00 € – 120 M €", but a plain number has none to repeat. Leave `is_compact` off where that matters.
 - **Sizes.** Nothing limits the places or the padding that you ask for, or the length of a description's texts, and a long mark is written each time that it's used. Each comparison in a plural rule may read all of a number's digits, so 10,000 of them take about ten seconds on 100,000 digits. If those come from someone you don't trust, limit them, or they can use up the memory or the time.
 
 ## What's proved
@@ -157,7 +158,7 @@ These hold for any call that returns. They suppose that your number, patterns, t
 - The parts of any result join to exactly its text, and none is empty.
 - A number's text is its grouped digits, its short form's word, the pattern's text for its sign and any no-break space for the symbol, each in its place. The negative pattern is used exactly when the rounded value is negative and the sign isn't hidden. That a reader would take that pattern for a debt is only tested.
 - A currency's symbol is written between U+2068 and U+2069 exactly when it's right-to-left and the pattern has no direction mark, as NOTES.md defines those.
-- A range's text has both ends in order, each with its own sign and short form, and the separator between them. It's written as one number only if both ends round to that number, and then it has the mark for approximately unless the values were equal.
+- A range's text has both ends in order, each with its own sign and short form, and the separator between them. If either has a sign, the pattern writes a plus, only one has a word or their words stand for different powers of ten, then each is written whole, with its own symbol, and the separator has spaces. A range is written as one number only if both ends round to that number, and then it has the mark for approximately unless the values were equal.
 - No description adds a digit to the text of a number or a range, or drops or moves one. That counts the locale's digits and the decimal digits of every script, but not other numerals, such as ½ and 十. It supposes that your currency symbol has no digit.
 - The `integer`, `decimal` and `fraction` parts, taken together, are exactly the number's digits and their decimal separator.
 - The groups have the locale's sizes, and cover every digit.

@@ -81,7 +81,10 @@ spec fn rounded_once(value: Number, rules: Rules, forms: ShortForms) -> Number {
   }
 }
 
-pub fn Figure.is_shortened(self) -> Bool { @short_form is some(row) and row.power > 0 }
+// Returns the power of ten that its word stands for, which is 0 if it has none.
+pub fn Figure.power(self) -> u16 { @short_form?.power else 0 }
+
+pub fn Figure.is_shortened(self) -> Bool { @power() > 0 }
 
 // Returns the digits on each side of the point, as they'd be with no short form.
 pub fn Figure.in_full(self) -> (List<Digit>, List<Digit>) {

@@ -81,6 +81,13 @@ fn Affixes.has_direction_mark(self) -> Bool {
 
 fn sets_direction(token: Token) -> Bool { token is :literal(char) and is_direction_mark(char) }
 
+pub fn Affixes.writes_plus(self) -> Bool { @prefix.any(is_plus) or @suffix.any(is_plus) }
+
+// A reader can't tell that a plus was in quotes, and takes its small or fullwidth forms for it.
+fn is_plus(token: Token) -> Bool {
+  token is :plus | :literal('+' | '⁺' | '₊' | '\u{fb29}' | '﹢' | '＋')
+}
+
 pub fn Affixes.count(self, wanted: Token) -> Int {
   @prefix.count(token => token == wanted) + @suffix.count(token => token == wanted)
 }

@@ -55,12 +55,9 @@ pub fn Locale.format_range(
     return out
   }
 
-  // A sign or a short form is never shared, since -3–5 or 1–2K could be read in two ways.
-  has_sign =
-    sign_of(first, options.sign) is not :unsigned or sign_of(second, options.sign) is not :unsigned
   has_short_form = first.is_shortened() or second.is_shortened()
   affixes = @pattern_for(options.style).unsigned
-  if has_sign or @is_one_character(affixes, options.style) {
+  if @sharing_would_mislead(first, second, options) or @is_one_character(affixes, options.style) {
     @write_number(edit out, first, options)
     @write_range_separator(edit out, is_spaced: true)
     @write_number(edit out, second, options)
@@ -86,6 +83,17 @@ fn Locale.range_ends(self, start: Number, end: Number, options: Options) -> (Fig
   if first.only_adds_zeros_to(second) { first.fraction.clear() }
   if second.only_adds_zeros_to(first) { second.fraction.clear() }
   (first, second)
+}
+
+// A sign or a short form is never shared, since -3–5 or 1–2K could be read in two ways. And if
+// the ends shared a symbol, as in 25 – 120 M €, they'd seem to share the word beside it too.
+fn Locale.sharing_would_mislead(self, first: Figure, second: Figure, options: Options) -> Bool {
+  claim result == @must_stand_alone(first, second, options)
+
+  sign_of(first, options.sign) is not :unsigned
+    or sign_of(second, options.sign) is not :unsigned
+    or @pattern_for(options.style).unsigned.writes_plus()
+    or first.power() != second.power()
 }
 
 // As in ICU, one character is repeated and more are shared, so it's $3 – $5 but 3–5 €.

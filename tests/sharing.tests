@@ -51,13 +51,13 @@ test "each end keeps the pattern's plus" {
   expect result.parts.count(part => part.kind is :plus) == 2
 }
 
+const pluses: List<Char> = chars_in("Sm").filter(char => unicode.nfkc("{char}") == "+")
+
 test "however a pattern writes a plus, each end is as it would be alone" {
-  variants = chars_in("S").filter(char => unicode.nfkc("{char}") == "+")
-  for plus in variants.map(char => "'{char}'") + ["+"] {
-    positive = each("{plus}0%", "%{plus}0", "0{plus}%", "0 %{plus}")
-    description = Description { percent_pattern: "{positive};-0%", plus: each("+", "▲") }
-    options = Options { ..percent, sign: each(:negative, :always, :except_zero, :hidden) }
-    expect range(description, "0", "0.05", options)
-      == "{formatted("0", options, description)} – {formatted("0.05", options, description)}"
-  }
+  plus = each(pluses.map(char => "'{char}'") + ["+"])
+  positive = each("{plus}0%", "%{plus}0", "0{plus}%", "0 %{plus}")
+  description = Description { percent_pattern: "{positive};-0%", plus: each("+", "▲") }
+  options = Options { ..percent, sign: each(:negative, :always, :except_zero, :hidden) }
+  expect range(description, "0", "0.05", options)
+    == "{formatted("0", options, description)} – {formatted("0.05", options, description)}"
 }
