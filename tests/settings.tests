@@ -37,3 +37,28 @@ test "each included description reads back" {
   expect json.decode<Settings>(json.encode(Settings { locale })) == Settings { locale }
   expect Description.from_json(json.encode(locale)) == locale
 }
+
+// Returns what each of json's ways to read a type makes of the text.
+fn readings(text: Str) -> List<Settings?> {
+  [
+    json.try_decode<Settings>(text),
+    json.decode<Settings>(text) catch _ { none },
+    json.decode_strict<Settings>(text) catch _ { none },
+    json.decode_strict<Settings>(text, ignores_unknown_names: true) catch _ { none },
+    json.parse(text).root().decode<Settings>() catch _ { none },
+  ]
+}
+
+test "any description reads back, but not with one more field in any of its objects" (
+  locale: Description,
+) {
+  text = json.encode(Settings { locale })
+  expect readings(text).all(reading => reading == Settings { locale })
+
+  field = `"extra":` + each(`"x"`, "null", "[]", `{}`)
+  for at in 1..text.size {
+    if text[at] != '{' { continue }
+    changed = text[..at + 1] + field + (if text[at + 1] == '}' { "" } else { "," }) + text[at + 1..]
+    expect readings(changed).all(reading => reading is none)
+  }
+}
