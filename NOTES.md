@@ -51,4 +51,4 @@
 - A range's separator is held to the rules for text before a positive number. A single dash, "->" or an ellipsis is allowed too, if it has a space on both sides or on neither.
 - A table of short forms may be in any order. It's refused if a magnitude is repeated, a wording is invisible, or wordings that look the same stand for two powers of ten, even in different categories or tables. A row with no wording, such as "0", writes numbers in full.
 - A misleading table is refused even if it's CLDR's. In CLDR 42, the short forms of bn and hi_Latn each have two rows that differ only by a space and stand for different powers. Correct or drop the later row to use them. Among its long forms, Italian's "mille" needs a 0, and the hyphens in yrl's need quotes.
-- A description in JSON is refused if it has an unknown field.
+- A description, a row or a set of plural rules in JSON is refused if it has an unknown field, whichever reader is used, and even inside a caller's own record. The rest of that record is read as the caller chose.

@@ -134,6 +134,8 @@ fn main() {
 | `w`, `t` | The same without trailing zeros | 1, 5 |
 | `e`, `c` | 0, except for your noun after a compact number, where it's the power of ten that the word stands for | 0 |
 
+A Description can be a field of your own JSON record. An unknown field in it, or in its rows or plural rules, is refused even by `json.decode`, which still skips those in the rest of your record. So it needs an object of its own, and can't be a `format.Flat`.
+
 A description is checked for ways in which it could show a reader another number, and refused if it has one. Examples are a pattern or a wording with a digit in its text, an invisible decimal separator, `0K` and `0 K` for different powers in any category or table, "." or " -" as the range separator, and the pattern `-0;0`. NOTES.md has the rules. They can't tell what a word means, so `0M` for thousands is accepted, and they don't know every pair of characters that look alike. They let numerals such as ² and ½ stand beside the digits.
 
 A description that starts from an included locale inherits its long forms, and is checked against them even if you never ask for one. So `Description { ..locales.en_us, minus: "minus " }` is refused, since each of those letters is in "thousand" or "million". To leave them out, add `long_forms: []`.
@@ -165,6 +167,7 @@ These hold for any call that returns. They suppose that your number, patterns, t
 
 ## What's only tested
 - Reading numbers, patterns, short and long forms, plural rules and descriptions, and refusing bad ones. That includes which category a rule or a pattern was given for, and that a row's wordings all stand for one power of ten. Every text of up to six characters from a small alphabet is compared with a plain reader of numbers, and generated floats of both sizes with the digits that they print as.
+- That a description reads back from JSON, and is refused if any of its objects has an unknown field. That's tried on generated descriptions, with the ordinary and the strict readers.
 - That signs, separators and words can be seen and told apart. Awkward descriptions are generated, and in each one that's accepted, a set of numbers and ranges must all look different. Every text of up to four characters from a small alphabet is put around a number and between a range's ends, and mustn't change the sign or size that a plain reader finds. Some of Unicode's numerals, and its marks and invisible characters, are tried as digits.
 - Which reason a refused symbol gets, and that an accepted one doesn't give a credit a sign. Every symbol of up to four characters from a small alphabet is tried, and so is each assigned character by itself.
 - That the marks keep an amount in order on a screen. With what's between them set aside, numbers and ranges must be the same as with a neutral symbol. No test lays the text out.

@@ -2,6 +2,7 @@
 
 part agreement, formatting, frames, ranges, written, proofs/stray_digits
 
+import format { Levels, Reader }
 import json { Json }
 import unicode
 import ./appearance {
@@ -11,6 +12,7 @@ import ./appearance {
 import ./figure { Figure, Rules }
 import ./formatted { Formatted, PartKind }
 import ./grouping
+import ./known_fields { KnownFields }
 import ./number { Digit, Number, value_of }
 import ./operands { Operands }
 import ./options { Options, SignDisplay, Style }
@@ -48,9 +50,17 @@ pub data Description {
   plural_rules: PluralRules = PluralRules {},
 }
 
-pub Description is Json
-
 // An unknown field is refused, since a misspelled one would silently get its English value.
+pub Description is Json {
+  fn put_to(self, edit out: json.Out, depth: Levels) {
+    KnownFields.put_fields(self, edit out, depth)
+  }
+
+  fn get_from<I: Reader of json.In>(edit input: I, depth: Levels) -> Description? {
+    KnownFields.get_fields(edit input, depth)
+  }
+}
+
 pub fn Description.from_json(text: Str) -> Description fails json.Error {
   json.decode_strict<Description>(text)
 }

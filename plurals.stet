@@ -1,5 +1,8 @@
 // A locale's plural rules, which sort numbers by the form of a word that goes with them.
 
+import format { Levels, Reader }
+import json { Json }
+import ./known_fields { KnownFields }
 import ./number { Digit }
 import ./operands { Operands, holds }
 import ./plural_rule { PluralRule, PluralRuleFault }
@@ -14,6 +17,16 @@ pub data PluralRules {
   two: Text? = none,
   few: Text? = none,
   many: Text? = none,
+}
+
+pub PluralRules is Json {
+  fn put_to(self, edit out: json.Out, depth: Levels) {
+    KnownFields.put_fields(self, edit out, depth)
+  }
+
+  fn get_from<I: Reader of json.In>(edit input: I, depth: Levels) -> PluralRules? {
+    KnownFields.get_fields(edit input, depth)
+  }
 }
 
 // The rules once they've been read.

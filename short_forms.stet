@@ -1,8 +1,11 @@
 // A locale's table of short forms, such as K and M. Long ones, such as "million", have the same
 // kind.
 
+import format { Levels, Reader }
+import json { Json }
 import unicode
 import ./appearance { look_of }
+import ./known_fields { KnownFields }
 import ./pattern { InvalidPattern, Pattern, Token }
 import ./plurals { PluralCategory, Plurals }
 
@@ -18,6 +21,16 @@ pub data ShortForm {
   two: Text? = none,
   few: Text? = none,
   many: Text? = none,
+}
+
+pub ShortForm is Json {
+  fn put_to(self, edit out: json.Out, depth: Levels) {
+    KnownFields.put_fields(self, edit out, depth)
+  }
+
+  fn get_from<I: Reader of json.In>(edit input: I, depth: Levels) -> ShortForm? {
+    KnownFields.get_fields(edit input, depth)
+  }
 }
 
 // A pattern that's been read. A number is written between the two texts, and Swahili's
