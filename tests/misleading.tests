@@ -1,6 +1,6 @@
 // Descriptions that would show a reader another number, and their harmless neighbors.
 
-import numberformat { Description, Locale, ShortForm }
+import numberformat { Description, Locale, Number, ShortForm }
 
 // Returns the field that's refused, and why.
 fn verdict(description: Description) -> Text {
@@ -51,6 +51,29 @@ test "no mark can have a digit" {
 test "each digit has to stand for itself" {
   digits = each("1234567890", "9876543210", "0123456798", "١٠٢٣٤٥٦٧٨٩")
   expect verdict(Description { digits }) == "digits not_ten_digits"
+}
+
+test "so does a numeral that Unicode doesn't call a digit" {
+  digits = each(
+    "一二三四五六七八九〇",
+    "〇一二三四六五七八九",
+    "壹贰叁肆伍陆柒捌玖零",
+    "❶❷❸❹❺❻❼❽❾⓿",
+    "➀➁➂➃➄➅➆➇➈➉",
+    "፩፪፫፬፭፮፯፰፱፲",
+    "〡〢〣〤〥〦〧〨〩〇",
+  )
+
+  expect verdict(Description { digits }) == "digits not_ten_digits"
+}
+
+fn five_in(digits: Text) -> Text { Locale(Description { digits }).format(Number.of_int(5)).text }
+
+test five_in {
+  "〇一二三四五六七八九" => "五"
+  "零壹贰叁肆伍陆柒捌玖" => "伍"
+  "⓪①②③④⑤⑥⑦⑧⑨"           => "⑤"
+  "abcdefghij"           => "f"
 }
 
 test "nothing can reverse, erase or break up the digits" {
