@@ -47,6 +47,38 @@ test "a character that reads as a decimal number can only stand for that number"
   }
 }
 
+fn places_for(char: Char) -> List<Int> {
+  List.filled_by(10, value => value).filter(value => is_accepted(with_digit(char, value)))
+}
+
+// Each has the everyday and financial ways to write its position's value.
+const chinese: List<Text> = [
+  "〇零", "一壹壱弌", "二贰貳貮弐弍两兩", "三叁叄參参弎", "四肆", "五伍", "六陆陸", "七柒", "八捌",
+  "九玖",
+]
+
+const chinese_above_nine = "十拾廿卅百佰千仟万萬亿億兆"
+const decimal_digits: List<Char> = chars_in("Nd")
+
+test "any numeral stands for its own value, or for none" {
+  for char in chars_in(each("N", "So", "Han")) {
+    plain = unicode.nfkc("{char}")
+    as_chinese = chinese.find_where(ways => ways.contains(plain))
+    is_numeral = unicode.category(char).label[0] == 'N'
+      or as_chinese is not none
+      or chinese_above_nine.contains(plain)
+    if not is_numeral { continue }
+
+    value = as_chinese else plain.to_int() else decimal_digits.find(char).map(at => at % 10)
+    expected: List<Int> = if value is some(own) and own <= 9 { [own] } else { [] }
+    expect (char, places_for(char)) == (char, expected)
+  }
+}
+
+test "any other letter or picture can stand for any digit" {
+  expect places_for(each('x', 'V', 'α', 'א', '甲', '○', '★')).size == 10
+}
+
 test "no variant of one digit can be another" {
   for char in ["Lu", "Lm", "Nl", "So"].flat_map(chars_in) {
     plain = unicode.nfkc("{char}")
