@@ -1,5 +1,8 @@
 # Notes
 
+## Open questions
+- Do 十, 百, 千, 万 and the like count as Chinese digits? They're letters to Unicode, and other letters may be any digit. But "十一二三四五六七八九" would write 0 as ten, against rule 4, so they're refused.
+
 ## Rules that must always hold
 1. The number that I see is my exact value, rounded once, in the way that I asked for.
 2. I never see 1000K where my locale has 1M, or 1000 thousand where it has 1 million. The row is the one for the rounded value, in either table.
@@ -41,7 +44,7 @@
 - Each end of a range keeps its own sign and short form. Each is written as it would be alone if either has a sign, if the pattern writes a plus, if only one has a word, or if their words stand for different powers of ten. A plus in quotes counts, and so do variants such as ＋. Otherwise the symbol and its spaces are written once, unless they're a single character: 3–5 € but $3 – $5. The separator gets spaces if either end has its own sign, symbol or short form, unless it already has one on either side.
 - Texts in a description are compared by how they look. Spaces, control and format characters, and other invisible ones don't count, all straight dashes are alike, and so are variants such as fullwidth forms.
 - A symbol's ends and its parentheses are judged by look too, so fullwidth parentheses count and wavy dashes don't. ➖ counts as a minus, but ➕ isn't a plus, and is accepted. Its controls, of which a tab is one, and its categories go by the characters as they were given.
-- A locale needs ten digits that look different. Each is a letter, a numeral or a picture, and not punctuation, an accent or an operator. One that reads as a number, as ² does, has to stand for that number.
+- A locale needs ten digits that look different. Each is a letter, a numeral or a picture, and not punctuation, an accent or an operator. A numeral has to stand for its own value, and is refused if that isn't known. A variant of a Chinese digit, such as the radical ⼆, counts as that digit, and so do the Japanese forms such as 弐, and 两.
 - A description is refused if a mark is empty, a mark other than a sign or a group separator is invisible, two of its decimal, group and range separators or its plus and minus look the same, or a pattern lacks its symbol or has the wrong one.
 - A description is also refused if it could change the digits that a reader sees. That's when a mark, a pattern's text or a short form has a digit of any script, a right-to-left override, a line break or a control character other than a tab, or when a decimal or group separator has a direction mark.
 - Numerals such as ² and ½ may stand beside the number, for the sake of "5 m²". So the patterns `0²` and `0½` are accepted too.

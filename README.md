@@ -122,6 +122,9 @@ fn main() {
 }
 ```
 
+- **Digits** go from zero to nine. A numeral, which is anything in Unicode's category N or a Chinese digit, is accepted only in the place of its own value. That has two limits:
+  - The package knows the values of every script's decimal digits, the everyday and financial Chinese digits, and their variants, such as ² and ⑤. It refuses any other numeral, such as ❺, Ⅴ, 〥 or 十, even in the right place.
+  - Other letters and pictures are accepted in any order, as in "abcdefghij", even if your readers give them values, as they may with Greek letters or dice.
 - **Patterns** are CLDR's. `#,##,##0.0#` gives the group sizes and the least and most places, and `¤`, `%`, `-` and `+` stand for the symbols. A negative form may follow a semicolon, as in `¤#,##0.00;(¤#,##0.00)`. Text in single quotes is literal. A pattern with an exponent, a rounding increment, a point without a digit on each side, `@`, `*`, `‰` or `¤¤` is refused.
 - **A short form** is used from 10^`magnitude` until the next one. Its zeros are the digits that 10^`magnitude` keeps, so 10 with `00 mil M` writes 10^10 as 10 mil M. `long_forms` is a second table of the same kind.
 - **A row's wordings** are its `pattern`, and any that it has for `zero`, `one`, `two`, `few` and `many`. The category of the digits beside the word chooses one, and `pattern` serves all the rest. Each of those categories needs a rule, and a row's patterns need the same count of zeros, and all need a word if one has.
@@ -150,7 +153,7 @@ A description that starts from an included locale inherits its long forms, and i
 
 ## What's proved
 These hold for any call that returns. They suppose that your number, patterns, tables and plural rules were read correctly, which is only tested. "Short form" here covers long ones too.
-- A Locale has the digits, marks and separators that you described, and its ten digits are different characters. That they read as zero to nine isn't proved, and isn't always checked, so give them in that order: "一二三四五六七八九〇" is accepted, and writes 5 as 六 (six).
+- A Locale has the digits, marks and separators that you described, and its ten digits are different characters. That a numeral among them stands for its own value is only tested.
 - `Currency(…)` succeeds for exactly the symbols that the table under "Currencies" allows, and keeps your symbol and places. Which characters are invisible, or look like a sign or a parenthesis, is only tested. A Currency that's read from JSON or bytes is checked on every read.
 - The digits that are shown, read with their short form, are the exact value rounded once, with the precision, mode and style of the options. That goes for each end of a range too. Rounding never flips a sign, and moves a value by less than one step, or by at most half of one in the `half_` modes.
 - Unless you give a precision, no amount shows a fraction of its currency's smallest unit, compact or not. If the table has no word for an amount under 1000, before or after it's rounded to its currency's places, then `format` shows exactly those places and no word.
@@ -168,7 +171,7 @@ These hold for any call that returns. They suppose that your number, patterns, t
 ## What's only tested
 - Reading numbers, patterns, short and long forms, plural rules and descriptions, and refusing bad ones. That includes which category a rule or a pattern was given for, and that a row's wordings all stand for one power of ten. Every text of up to six characters from a small alphabet is compared with a plain reader of numbers, and generated floats of both sizes with the digits that they print as.
 - That a description reads back from JSON, and is refused if any of its objects has an unknown field. That's tried on generated descriptions, with the ordinary and the strict readers.
-- That signs, separators and words can be seen and told apart. Awkward descriptions are generated, and in each one that's accepted, a set of numbers and ranges must all look different. Every text of up to four characters from a small alphabet is put around a number and between a range's ends, and mustn't change the sign or size that a plain reader finds. Some of Unicode's numerals, and its marks and invisible characters, are tried as digits.
+- That signs, separators and words can be seen and told apart. Awkward descriptions are generated, and in each one that's accepted, a set of numbers and ranges must all look different. Every text of up to four characters from a small alphabet is put around a number and between a range's ends, and mustn't change the sign or size that a plain reader finds. Unicode's marks and invisible characters are tried as digits, and each of its numerals and the Chinese digits is tried in all ten places.
 - Which reason a refused symbol gets, and that an accepted one doesn't give a credit a sign. Every symbol of up to four characters from a small alphabet is tried, and so is each assigned character by itself.
 - That the marks keep an amount in order on a screen. With what's between them set aside, numbers and ranges must be the same as with a neutral symbol. No test lays the text out.
 - That a very long description or symbol is checked quickly.

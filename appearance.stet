@@ -50,6 +50,25 @@ pub fn look_as_digit(char: Char) -> Char? {
   look
 }
 
+// Each has the everyday and financial ways to write its position's value.
+const chinese_digits: List<Text> = [
+  "〇零", "一壹壱弌", "二贰貳貮弐弍两兩", "三叁叄參参弎", "四肆", "五伍", "六陆陸", "七柒", "八捌",
+  "九玖",
+]
+
+const chinese_above_nine = "十拾廿卅百佰千仟万萬亿億兆"
+
+// A numeral can only stand for its own value, and for none if that isn't known. Any other character
+// has no value to contradict.
+pub fn can_stand_for(char: Char, value: Int) -> Bool {
+  look = look_as_digit(char) else return false
+  known = unicode.digit_value(look) else chinese_digits.find_where(ways => ways.chars.has(look))
+  if known is some(own) { return own == value }
+
+  // The numeral Ⅴ looks like a letter, so the category is that of the character itself.
+  unicode.category(char).label[0] != 'N' and not chinese_above_nine.chars.has(look)
+}
+
 // A control character can erase digits or break their line, and U+202E writes 1234 as 4321.
 pub fn disturbs_digits(char: Char) -> Bool {
   char == '\u{202e}'

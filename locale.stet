@@ -6,8 +6,8 @@ import format { Levels, Reader }
 import json { Json }
 import unicode
 import ./appearance {
-  disturbs_digits, is_direction_mark, is_gap, is_right_to_left, is_visible, look_as_digit, look_of,
-  reads_as_digit,
+  can_stand_for, disturbs_digits, is_direction_mark, is_gap, is_right_to_left, is_visible,
+  look_as_digit, look_of, reads_as_digit,
 }
 import ./figure { Figure, Rules }
 import ./formatted { Formatted, PartKind }
@@ -221,8 +221,7 @@ fn read_digits(text: Str) -> List<Char> fails InvalidLocale {
     look = look_as_digit(char) else refuse("digits", :not_ten_digits)
 
     // "1234567890" would write 5 as 6.
-    is_misplaced = unicode.digit_value(look) is some(value) and value != at
-    if is_misplaced or looks.has(look) { refuse("digits", :not_ten_digits) }
+    if not can_stand_for(char, at) or looks.has(look) { refuse("digits", :not_ten_digits) }
     looks.push(look)
   }
 
