@@ -1,7 +1,8 @@
 // A debt that's marked with letters which the tables' words have too.
 
 import locales { en_us, es_es, fr_fr, nl_nl }
-import numberformat { Currency, Description, Locale, Options, ShortForm }
+import numberformat { Currency, Description, Locale, Number, Options, ShortForm, SignDisplay }
+import random
 import ./helpers { formatted }
 
 fn spoken(base: Description, minus: Text) -> Text {
@@ -45,4 +46,120 @@ test "a debt can't look like a credit of another size" {
   )
 
   expect verdict(description) == "plain_pattern no_sign"
+}
+
+test "nor can its accent make one word look like another" {
+  expect verdict(Description { plain_pattern: "0;0\u{301}", short_forms: rows(["0e", "0é"]) })
+    == "plain_pattern no_sign"
+}
+
+// Up to `most` letters. There are few, so that different pieces often spell the same text.
+fn some_letters(edit rng: random.Rng, least: Int, most: Int) -> Text {
+  var text = ""
+  for _ in 0..least + rng.below(most - least + 1) { text.add(["a", "b", "c"][rng.below(3)]) }
+  text
+}
+
+fn some_word(edit rng: random.Rng) -> Text {
+  word = some_letters(edit rng, 1, 3)
+  match rng.below(5) {
+    0 => "{word}0"
+    1 => "{word}0;{word}-0"
+    2 => "{word}0{some_letters(edit rng, 1, 1)}"
+    else => "0 {word}"
+  }
+}
+
+fn some_affix(edit rng: random.Rng) -> Text {
+  if rng.below(2) == 0 { "" } else { some_letters(edit rng, 1, 2) }
+}
+
+// Only its plain numbers mark a debt with letters.
+fn some_description(edit rng: random.Rng) -> Description {
+  credit = if rng.below(2) == 0 { "0" } else { "{some_affix(edit rng)} 0 {some_affix(edit rng)}" }
+  digits = ["0", "0", "-0", "0-"][rng.below(4)]
+  Description {
+    minus: some_letters(edit rng, 1, 3),
+    plus: if rng.below(3) == 0 { some_letters(edit rng, 1, 1) } else { "+" },
+    approximately: if rng.below(3) == 0 { some_letters(edit rng, 1, 1) } else { "~" },
+    range_separator: if rng.below(3) == 0 { some_letters(edit rng, 1, 3) } else { "–" },
+    plain_pattern: "{credit};{some_affix(edit rng)}{digits}{some_affix(edit rng)}",
+    percent_pattern: "0%;(0%)",
+    currency_pattern: "¤0;(¤0)",
+    short_forms: rows([some_word(edit rng), some_word(edit rng)]),
+    long_forms: rows([some_word(edit rng)]),
+  }
+}
+
+// Writes what the description would if it were accepted, but with a ▲ in each plain debt.
+fn with_tagged_debts(description: Description) -> Locale? {
+  tagged = if description.plain_pattern.has('-') {
+    Description { ..description, minus: "{description.minus}▲" }
+  } else {
+    Description { ..description, plain_pattern: "{description.plain_pattern}▲" }
+  }
+
+  Locale(tagged) catch _ { none }
+}
+
+const amounts: List<Text> = ["5", "5e3", "5e6", "-5", "-5e3", "-5e6"]
+
+// Each amount alone, approximately, and in a range to each that has 3 for its digit.
+const ranges: List<(Number, Number)> = amounts.flat_map(start => {
+  ends = [start, start.replace("5", "5.0001")] + amounts.map(end => end.replace("5", "3"))
+  ends.map(end => (Number.parse(start), Number.parse(end)))
+})
+
+// Returns what there is to see of each range's ends, with 5 for every digit.
+fn written_ends(locale: Locale) -> List<List<Text>> {
+  var written = List<List<Text>>()
+  for sign in [SignDisplay.negative, SignDisplay.always] {
+    for is_long in [false, true] {
+      for (start, end) in ranges {
+        parts = locale.format_range(start, end, Options { sign, is_long, is_compact: true }).parts
+        written.push(parts.split_where(part => part.kind is :range_separator).map(own => {
+          own.map(part => part.text).join("").replace(" ", "").replace("3", "5")
+        }))
+      }
+    }
+  }
+
+  written
+}
+
+// Whether a debt, alone or as one end of a range, is written just as some credit is.
+fn has_debt_like_credit(written: [List<Text>]) -> Bool {
+  ends = Set.of(written.flat_map(own => own))
+  ends.any(end => end.contains("▲") and ends.has(end.replace("▲", "")))
+}
+
+// Whether two ranges look the same though their ends have different signs.
+fn has_range_with_two_readings(written: [List<Text>], separator: Str) -> Bool {
+  var seen = Map<Text, List<Bool>>()
+  for ends in written {
+    signs = ends.map(end => end.contains("▲"))
+    if seen.get_or_insert(ends.join(separator).replace("▲", ""), signs) != signs { return true }
+  }
+
+  false
+}
+
+test "words get a debt's mark refused exactly if it could then look like a credit" (seed: u64) {
+  var rng = random.new(seed), tried = 0
+  while tried < 10 {
+    description = some_description(edit rng)
+    found = verdict(description)
+    without_words = verdict(Description { ..description, short_forms: [], long_forms: [] })
+    if without_words != "accepted" or found is not "accepted" | "plain_pattern no_sign" { continue }
+
+    written = written_ends(with_tagged_debts(description) else continue)
+    separator = description.range_separator
+    tried += 1
+    if has_debt_like_credit(written) or has_range_with_two_readings(written, separator) {
+      expect (description, found) == (description, "plain_pattern no_sign")
+    } else if separator == "–" {
+      // A separator of letters may be refused for coming close.
+      expect (description, found) == (description, "accepted")
+    }
+  }
 }
