@@ -2,6 +2,7 @@
 
 ## Open questions
 - Do 十, 百, 千, 万 and the like count as Chinese digits? They're letters to Unicode, and other letters may be any digit. But "十一二三四五六七八九" would write 0 as ten, against rule 4, so they're refused.
+- Should a debt be compared with the credits of other styles? Each style is judged alone, so the currency pattern `¤0 dr;¤0 cr` is accepted beside the accounting pattern `¤0;¤0 dr`, though "$5 dr" is then a credit in one and a debt in the other.
 
 ## Rules that must always hold
 1. The number that I see is my exact value, rounded once, in the way that I asked for.
@@ -49,7 +50,9 @@
 - A description is also refused if it could change the digits that a reader sees. That's when a mark, a pattern's text or a short form has a digit of any script, a right-to-left override, a line break or a control character other than a tab, or when a decimal or group separator has a direction mark.
 - Numerals such as ² and ½ may stand beside the number, for the sake of "5 m²". So the patterns `0²` and `0½` are accepted too.
 - Nothing that's written around a positive number may look like a minus. That's a dash or the locale's own minus at either end of the text before or after the digits (but "5.–" and "5,-" are allowed), or a parenthesis that opens before them and isn't closed there.
-- A negative pattern needs such a dash or parenthesis, or else a character that isn't a plus, a point, a comma or a dash, and isn't in the positive patterns, any wording of either table or the mark for approximately. Moving the currency's symbol isn't enough.
+- A negative pattern needs such a dash or parenthesis, or else a mark of its own. That's a character that isn't a plus, a point, a comma or a dash, and isn't in that style's positive patterns or the mark for approximately. Moving the currency's symbol isn't enough.
+- With only such a mark, no debt may look like a credit in the same style, with any wording of either table or none on each. That counts an approximate number, and a range's end that has only one side of the pattern's text. Pluses, points, commas, dashes and the currency's symbol don't tell them apart.
+- If all of that mark's characters are in the tables' words, a range's separator can't blend in on both sides. It does if a word or the pattern has text after the digits that contains it or ends with one of its characters, and also text before the digits that contains it or starts with one.
 - A decimal separator can't come just before the digits, unless it touches a letter, as in "ca.5". The mark for approximately can't look like a short form that comes before the digits.
 - A range's separator is held to the rules for text before a positive number. A single dash, "->" or an ellipsis is allowed too, if it has a space on both sides or on neither.
 - A table of short forms may be in any order. It's refused if a magnitude is repeated, a wording is invisible, or wordings that look the same stand for two powers of ten, even in different categories or tables. A row with no wording, such as "0", writes numbers in full.

@@ -141,7 +141,9 @@ A Description can be a field of your own JSON record. An unknown field in it, or
 
 A description is checked for ways in which it could show a reader another number, and refused if it has one. Examples are a pattern or a wording with a digit in its text, an invisible decimal separator, `0K` and `0 K` for different powers in any category or table, "." or " -" as the range separator, and the pattern `-0;0`. NOTES.md has the rules. They can't tell what a word means, so `0M` for thousands is accepted, and they don't know every pair of characters that look alike. They let numerals such as ² and ½ stand beside the digits.
 
-A description that starts from an included locale inherits its long forms, and is checked against them even if you never ask for one. So `Description { ..locales.en_us, minus: "minus " }` is refused, since each of those letters is in "thousand" or "million". To leave them out, add `long_forms: []`.
+A debt's mark can be a word, so `Description { ..locales.en_us, minus: "minus " }` writes "minus 5 thousand". It's refused if a debt could look like a credit of any size in that style, as -5 would look like 5000 with the pattern `0;0K`.
+
+A description that starts from an included locale inherits its long forms, and is checked against them even if you never ask for one. So `Description { ..locales.en_us, plain_pattern: "#,##0;#,##0 thousand" }` is refused, since -5 would look like 5000 in long forms. To leave them out, add `long_forms: []`.
 
 ## What's left to you
 - **Right-to-left text** can make a range's ends swap places on a screen, move a sign, or display 1’234 as 234’1. The same goes for groups that are separated by an ordinary space, but not by a comma, a point or a no-break space. Nothing is added to prevent that in three cases:
@@ -172,6 +174,7 @@ These hold for any call that returns. They suppose that your number, patterns, t
 - Reading numbers, patterns, short and long forms, plural rules and descriptions, and refusing bad ones. That includes which category a rule or a pattern was given for, and that a row's wordings all stand for one power of ten. Every text of up to six characters from a small alphabet is compared with a plain reader of numbers, and generated floats of both sizes with the digits that they print as.
 - That a description reads back from JSON, and is refused if any of its objects has an unknown field. That's tried on generated descriptions, with the ordinary and the strict readers.
 - That signs, separators and words can be seen and told apart. Awkward descriptions are generated, and in each one that's accepted, a set of numbers and ranges must all look different. Every text of up to four characters from a small alphabet is put around a number and between a range's ends, and mustn't change the sign or size that a plain reader finds. Unicode's marks and invisible characters are tried as digits, and each of its numerals and the Chinese digits is tried in all ten places.
+- That a debt which is marked with letters can't look like a credit, and isn't refused otherwise. Descriptions are generated from three letters, and the texts of their numbers and ranges are compared.
 - Which reason a refused symbol gets, and that an accepted one doesn't give a credit a sign. Every symbol of up to four characters from a small alphabet is tried, and so is each assigned character by itself.
 - That the marks keep an amount in order on a screen. With what's between them set aside, numbers and ranges must be the same as with a neutral symbol. No test lays the text out.
 - That a very long description or symbol is checked quickly.

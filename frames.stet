@@ -80,33 +80,24 @@ fn Locale.check_frames(self) fails InvalidLocale {
     refuse("range_separator", problem)
   }
 
-  // The characters that a credit might have in any style. They come from a plus, the end of "5.–",
-  // the mark for approximately and both tables' words.
-  var neutral = Set.of("+.,-".char_list() + approximately.chars())
-  neutral.extend(check_words("short_forms", @short_forms, cues, approximately))
-  neutral.extend(check_words("long_forms", @long_forms, cues, approximately))
-
-  @check_signs("plain_pattern", @plain, cues, neutral)
-  @check_signs("percent_pattern", @percent, cues, neutral)
-  @check_signs("currency_pattern", @currency, cues, neutral)
-  @check_signs("accounting_pattern", @accounting, cues, neutral)
+  check_words("short_forms", @short_forms, cues, approximately)
+  check_words("long_forms", @long_forms, cues, approximately)
+  @check_signs("plain_pattern", @plain, cues, approximately)
+  @check_signs("percent_pattern", @percent, cues, approximately)
+  @check_signs("currency_pattern", @currency, cues, approximately)
+  @check_signs("accounting_pattern", @accounting, cues, approximately)
 }
 
-// Returns the characters that a reader sees in the table's words.
-fn check_words(field: Str, forms: ShortForms, cues: Cues, approximately: Frame) -> List<Char>
+fn check_words(field: Str, forms: ShortForms, cues: Cues, approximately: Frame)
     fails InvalidLocale {
-  var chars = List<Char>()
   for row in forms.rows {
     for wording in row.wordings() {
       word = Frame(wording.prefix, wording.suffix)
       if cues.looks_like_debt(word) { refuse_row(field, row.magnitude, :looks_negative) }
       if cues.starts_fraction(word) { refuse_row(field, row.magnitude, :starts_fraction) }
       if word.before == approximately.before { refuse("approximately", :same_as(field)) }
-      chars.extend(word.chars())
     }
   }
-
-  chars
 }
 
 // Whether it's a dash, an arrow or an ellipsis that's as near to one end of a range as to the
@@ -119,7 +110,7 @@ fn joins_evenly(separator: Str) -> Bool {
     and before.chars.any(is_gap) == after.chars.any(is_gap)
 }
 
-fn Locale.check_signs(self, field: Str, pattern: Pattern, cues: Cues, neutral: Set<Char>)
+fn Locale.check_signs(self, field: Str, pattern: Pattern, cues: Cues, approximately: Frame)
     fails InvalidLocale {
   negative = @frame_of(pattern.negative)
   credits = [@frame_of(pattern.unsigned), @frame_of(pattern.positive)]
@@ -131,11 +122,15 @@ fn Locale.check_signs(self, field: Str, pattern: Pattern, cues: Cues, neutral: S
   if cues.starts_fraction(negative) { refuse(field, :starts_fraction) }
   if negative.looks_negative() { return }
 
-  // Any other way to mark a debt, such as "5 CR" or "▲5", needs a character that no credit has.
-  in_credits = Set.of(credits.flat_map(credit => credit.chars()))
-  has_own_mark = negative.chars().any(char => not neutral.has(char) and not in_credits.has(char))
-  if not has_own_mark { refuse(field, :no_sign) }
+  // Any other way to mark a debt, such as "5 CR" or "▲5", needs a character that a credit could
+  // only get from a word.
+  in_credits = Set.of(credits.flat_map(credit => credit.chars()) + approximately.chars())
+  marks = negative.chars().filter(char => not is_neutral(char) and not in_credits.has(char))
+  if marks.is_empty() or @words_could_hide_sign(pattern, marks) { refuse(field, :no_sign) }
 }
+
+// Any credit might have these, from a plus or the end of "5.–", so they don't tell a debt from one.
+fn is_neutral(char: Char) -> Bool { char is '+' | '.' | ',' | '-' }
 
 fn Locale.frame_of(self, affixes: Affixes) -> Frame {
   Frame(@sketch(affixes.prefix), @sketch(affixes.suffix))

@@ -1,6 +1,6 @@
 // A locale's tables, as a user describes them and as they're kept once they've been checked.
 
-part agreement, formatting, frames, ranges, written, proofs/stray_digits
+part agreement, debts, formatting, frames, ranges, written, proofs/stray_digits
 
 import format { Levels, Reader }
 import json { Json }
@@ -10,6 +10,7 @@ import ./appearance {
   look_as_digit, look_of, reads_as_digit,
 }
 import ./figure { Figure, Rules }
+import ./fingerprint { Fingerprint }
 import ./formatted { Formatted, PartKind }
 import ./grouping
 import ./known_fields { KnownFields }

@@ -1,6 +1,6 @@
 // A debt that's marked with letters which the tables' words have too.
 
-import locales { en_us, es_es, fr_fr, nl_nl }
+import locales { de_de, en_us, es_es, fr_fr, nl_nl }
 import numberformat { Currency, Description, Locale, Number, Options, ShortForm, SignDisplay }
 import random
 import ./helpers { formatted }
@@ -48,9 +48,53 @@ test "a debt can't look like a credit of another size" {
   expect verdict(description) == "plain_pattern no_sign"
 }
 
+test "nor like one that only adds a point, a plus or the mark for approximately" {
+  description = each(
+    Description { ..de_de, plain_pattern: "0;0 Mio" },
+    Description { ..en_us, plain_pattern: each("0;0K'.'", "0;+0K", "0;~0K") },
+    Description { plain_pattern: "0;x0", short_forms: rows(["~x0"]) },
+    Description {
+      plain_pattern: "0;c-0",
+      minus: "cbc",
+      approximately: "c",
+      short_forms: rows(["bc0;bc-0"]),
+    },
+    Description { plain_pattern: "0;elfu p0", plus: "p", short_forms: rows(["elfu 0;elfu -0"]) },
+  )
+
+  expect verdict(description) == "plain_pattern no_sign"
+}
+
+test "nor like one in a range" {
+  // -3 to 5000 would be "3 K – 5K cr", and 3000 to 5000 is "3K – 5K cr".
+  expect verdict(Description { ..en_us, plain_pattern: "0 cr;0 K" }) == "plain_pattern no_sign"
+
+  // 3 to -5 would be "3 x x5", and 3000 to 5 is "3x x 5".
+  expect verdict(Description {
+    plain_pattern: "0;x0",
+    range_separator: "x",
+    short_forms: rows(["0x"]),
+  }) == "plain_pattern no_sign"
+}
+
 test "nor can its accent make one word look like another" {
   expect verdict(Description { plain_pattern: "0;0\u{301}", short_forms: rows(["0e", "0é"]) })
     == "plain_pattern no_sign"
+}
+
+test "words for the other marks don't get a harmless one refused" {
+  read_aloud = Description {
+    ..en_us,
+    minus: "minus ",
+    plus: "plus ",
+    percent: " percent",
+    range_separator: " to ",
+    approximately: "close to ",
+    currency_pattern: "total ¤0",
+  }
+
+  expect verdict(read_aloud) == "accepted"
+  expect verdict(Description { ..fr_fr, plain_pattern: "0 cr;0 dr" }) == "accepted"
 }
 
 // Up to `most` letters. There are few, so that different pieces often spell the same text.
@@ -127,9 +171,9 @@ fn written_ends(locale: Locale) -> List<List<Text>> {
   written
 }
 
-// Whether a debt, alone or as one end of a range, is written just as some credit is.
+// Whether a debt, alone or as one end of a range, is written as some credit is, apart from a plus.
 fn has_debt_like_credit(written: [List<Text>]) -> Bool {
-  ends = Set.of(written.flat_map(own => own))
+  ends = Set.of(written.flat_map(own => own.map(end => end.replace("+", ""))))
   ends.any(end => end.contains("▲") and ends.has(end.replace("▲", "")))
 }
 

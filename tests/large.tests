@@ -23,6 +23,13 @@ test "a long positive pattern isn't searched again for each character of the neg
   expect locale.format(Number.of_int(-5)).text == "5{debt}"
 }
 
+test "a debt's long mark isn't joined to each short form" {
+  minus = "丁".repeat(100_000)
+  forms = many_short_forms(20_000).map(form => ShortForm { ..form, pattern: "{form.pattern}x" })
+  locale = Locale(Description { minus, short_forms: forms })
+  expect locale.format(Number.of_int(-1000), Options { is_compact: true }).text == "{minus}1一x"
+}
+
 // The texts only differ at their ends, and aren't ASCII, which is slowest to compare and to search.
 fn long(ending: Str) -> Text { "é".repeat(50_000) + ending }
 

@@ -104,7 +104,7 @@ test "a description is checked against the long forms that it inherits, unless i
     == "long_forms row for magnitude 9 has the same text as a row that stands for another power of ten"
   expect refusal([], billions) == "accepted"
 
-  spelled = Description { ..en_us, minus: "minus " }
+  spelled = Description { ..en_us, plain_pattern: "#,##0;#,##0 thousand" }
   expect refusal(spelled.long_forms, spelled)
     == "plain_pattern must write a negative number differently from a positive one"
   expect refusal([], spelled) == "accepted"
