@@ -174,7 +174,7 @@ These hold for any call that returns. They suppose that your number, patterns, t
 - Reading numbers, patterns, short and long forms, plural rules and descriptions, and refusing bad ones. That includes which category a rule or a pattern was given for, and that a row's wordings all stand for one power of ten. Every text of up to six characters from a small alphabet is compared with a plain reader of numbers, and generated floats of both sizes with the digits that they print as.
 - That a description reads back from JSON, and is refused if any of its objects has an unknown field. That's tried on generated descriptions, with the ordinary and the strict readers.
 - That signs, separators and words can be seen and told apart. Awkward descriptions are generated, and in each one that's accepted, a set of numbers and ranges must all look different. Every text of up to four characters from a small alphabet is put around a number and between a range's ends, and mustn't change the sign or size that a plain reader finds. Unicode's marks and invisible characters are tried as digits, and each of its numerals and the Chinese digits is tried in all ten places.
-- That a debt which is marked with letters can't look like a credit, and isn't refused otherwise. Descriptions are generated from three letters, and the texts of their numbers and ranges are compared.
+- That the tables' words can't make a debt look like a credit in the same style, and don't get a harmless mark for debts refused. Descriptions are generated from three letters, and the texts of their numbers and ranges are compared.
 - Which reason a refused symbol gets, and that an accepted one doesn't give a credit a sign. Every symbol of up to four characters from a small alphabet is tried, and so is each assigned character by itself.
 - That the marks keep an amount in order on a screen. With what's between them set aside, numbers and ranges must be the same as with a neutral symbol. No test lays the text out.
 - That a very long description or symbol is checked quickly.
