@@ -15,6 +15,23 @@ test refusal {
   Description { plain_pattern: "n" }             => "the locale's plain_pattern has no 0 or #"
 }
 
+fn field_at_fault(description: Description) -> Text? {
+  _ = Locale(description) catch e { return e.field }
+  none
+}
+
+const no_digits = ShortForm { magnitude: 3, pattern: "K" }
+
+// Each has two faults, so these fix the order of the checks.
+test field_at_fault {
+  Description { decimal: "", group: "" }                                     => "decimal"
+  Description { digits: "0123", minus: "" }                                  => "digits"
+  Description { minus: "", plain_pattern: "n" }                              => "minus"
+  Description { plain_pattern: "n", plural_rules: PluralRules { one: "x" } } => "plain_pattern"
+  Description { plain_pattern: "0;0", short_forms: [no_digits] }             => "short_forms"
+  Description { plain_pattern: "0;0", approximately: "-" }                   => "approximately"
+}
+
 test "there have to be ten different digits" {
   digits = each("", "012345678", "0123456780", "0123456789A", "01234567899")
   expect Locale(Description { digits }) fails InvalidLocale {

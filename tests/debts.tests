@@ -20,6 +20,25 @@ test spoken {
   nl_nl, "min "   => "min 5 duizend"
 }
 
+const read_aloud = Description {
+  ..en_us,
+  minus: "minus ",
+  plus: "plus ",
+  range_separator: " to ",
+  approximately: "about ",
+}
+
+fn spoken_range(start: Int, end: Int, sign: SignDisplay) -> Text {
+  options = Options { is_compact: true, is_long: true, sign }
+  Locale(read_aloud).format_range(Number.of_int(start), Number.of_int(end), options).text
+}
+
+test spoken_range {
+  -5000, 3_000_000, :negative => "minus 5 thousand to 3 million"
+  -5000, 3_000_000, :always   => "minus 5 thousand to plus 3 million"
+  -4999, -5001, :negative     => "about minus 5 thousand"
+}
+
 test "a debt's mark can be a word after the amount" {
   description = Description { ..en_us, accounting_pattern: "¤#,##0.00;¤#,##0.00 dr" }
   expect formatted("-5", Options { style: :accounting(Currency("$")) }, description).text
@@ -83,7 +102,7 @@ test "nor can its accent make one word look like another" {
 }
 
 test "words for the other marks don't get a harmless one refused" {
-  read_aloud = Description {
+  wordy = Description {
     ..en_us,
     minus: "minus ",
     plus: "plus ",
@@ -93,7 +112,7 @@ test "words for the other marks don't get a harmless one refused" {
     currency_pattern: "total ¤0",
   }
 
-  expect verdict(read_aloud) == "accepted"
+  expect verdict(wordy) == "accepted"
   expect verdict(Description { ..fr_fr, plain_pattern: "0 cr;0 dr" }) == "accepted"
 }
 

@@ -37,6 +37,18 @@ test "ends that count in the same unit share their symbol" {
   expect range(de_de, "1000000", "2000000", long_euros) == "1 Million – 2 Millionen_€"
 }
 
+test "what's shared goes by the rounded ends" {
+  expect range(de_de, "999999", "2000000", euros) == "999.999_€ – 2_Mio._€"
+  expect range(de_de, "999999.5", "2000000", euros) == "1_Mio. – 2_Mio._€"
+  expect range(fr_fr, "999.99", "2000", euros) == "999,99_€ – 2_k_€"
+  expect range(fr_fr, "999.995", "2000", euros) == "1_k – 2_k_€"
+}
+
+test "what's shared goes by the word's power, and not by the number's size" {
+  expect range(es_es, "2000000", "2000000000", euros) == "2_M - 2000_M_€"
+  expect range(es_es, "2000000000", "20000000000", euros) == "2000_M_€ - 20_mil_M_€"
+}
+
 test "each end keeps the pattern's plus" {
   changes = Description { ..es_es, percent_pattern: "+#,##0%;-#,##0%" }
   expect range(changes, "0.03", "0.05", percent) == "+3% - +5%"

@@ -1,4 +1,5 @@
-import numberformat { Currency, Description, Options }
+import locales { de_ch, nl_nl }
+import numberformat { Currency, Description, Options, Style }
 import ./helpers { formatted, labeled }
 
 const dollar = Currency("$")
@@ -70,6 +71,17 @@ test "an accountant's negative is in parentheses" {
   expect formatted("-0.004", options, ledger).text == "$0.00"
   expect formatted("5", Options { ..options, sign: :always }, ledger).text == "+$5.00"
   expect formatted("-5", Options { ..options, sign: :hidden }, ledger).text == "$5.00"
+}
+
+fn with_plus(style: Style, description: Description) -> Text {
+  formatted("1234.5", Options { style, sign: :always }, description).text
+}
+
+// A plus goes where the pattern's minus does, or first if it has none.
+test with_plus {
+  :currency(Currency("€")), nl_nl   => "€\u{a0}+1.234,50"
+  :accounting(Currency("€")), nl_nl => "+€\u{a0}1.234,50"
+  :currency(Currency("CHF")), de_ch => "CHF+1’234.50"
 }
 
 test "a locale with no accounting pattern uses the one for currency" {
