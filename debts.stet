@@ -1,95 +1,133 @@
-// Checks that the tables' words can't make a debt look like a credit, as -5 would look like 5000
-// with the pattern "0;0K".
+// Decides whether a reader can tell a pattern's debts from its credits.
 
 part of locale
 
-// The text that an `Affixes` writes. `sign` is the one that ends its prefix, if any does, since a
-// word may come between that and the rest.
-data Shell { outer: Text, sign: Text, after: Text }
+// A credit may be written with or without a plus.
+data SignFrames { debt: Frame, credits: [Frame; 2] }
 
-fn Locale.shell_of(self, affixes: Affixes) -> Shell {
-  outer = affixes.prefix.size - if affixes.prefix.last() is some(:minus | :plus) { 1 } else { 0 }
-  Shell {
-    outer: @sketch(affixes.prefix[..outer]),
-    sign: @sketch(affixes.prefix[outer..]),
-    after: @sketch(affixes.suffix),
+fn Locale.sign_frames(self, pattern: Pattern) -> SignFrames {
+  SignFrames {
+    debt: @frame_of(pattern.negative),
+    credits: [@frame_of(pattern.unsigned), @frame_of(pattern.positive)],
   }
 }
 
-// `marks` has the characters that only the pattern's negative half writes.
-fn Locale.words_could_hide_sign(self, pattern: Pattern, marks: [Char]) -> Bool {
-  wordings = [Wording {}] + (@short_forms.rows + @long_forms.rows).flat_map(row => row.wordings())
-  @has_debt_like_credit(pattern, wordings)
-    or (are_all_in_words(marks, wordings) and @could_misplace_separator(pattern, wordings))
+fn SignFrames.are_alike(self) -> Bool {
+  @credits.any(credit => credit.before == @debt.before and credit.after == @debt.after)
 }
 
-// Tries each debt against each credit, with any two words or none.
+fn Locale.can_tell_debts(self, pattern: Pattern, signs: SignFrames, approximately: Frame) -> Bool {
+  // A dash or a parenthesis is enough, since frames.stet lets no credit have one.
+  if signs.debt.looks_negative() { return true }
+
+  // Any other way to mark a debt, such as "5 CR" or "▲5", needs characters of its own.
+  in_credits = Set.of(signs.credits.flat_map(credit => credit.chars()) + approximately.chars())
+  mark = signs.debt.chars().filter(char => not is_neutral(char) and not in_credits.has(char))
+  if mark.is_empty() { return false }
+
+  // A credit could still get those from a word. The empty wording is for a number that has none.
+  wordings = [Wording {}] + (@short_forms.rows + @long_forms.rows).flat_map(row => row.wordings())
+  not @has_debt_like_credit(pattern, wordings)
+    and not @could_separator_hide_mark(pattern, wordings, mark)
+}
+
+// Any credit might have these, from a plus or the end of "5.–", so they don't tell a debt from one.
+fn is_neutral(char: Char) -> Bool { char is '+' | '.' | ',' | '-' }
+
+// Tries each debt against each credit, with any two wordings. For example, -5 would look like 5000
+// with the pattern "0;0K".
 fn Locale.has_debt_like_credit(self, pattern: Pattern, wordings: [Wording]) -> Bool {
-  words = wordings.map(wording => Word(wording))
-  debts = Set.of(@shells_alone(pattern.negative).flat_map(shell => shell.around(words)))
+  words = wordings.map(wording => (word_frame(wording).outline(), wording.is_sign_inside))
+
+  // A number that's alone may open with the mark for approximately.
+  alone: [Str; 2] = ["", @description.approximately]
+  debts = Set.of(@outlines(pattern.negative, words, alone))
 
   // Where a range shares the pattern's text, each end has only one side of it.
-  credits = @shells_alone(pattern.unsigned) + @shells_alone(pattern.positive) + [
-    @shell_of(Affixes { ..pattern.unsigned, suffix: [] }),
-    @shell_of(Affixes { ..pattern.unsigned, prefix: [] }),
+  credits = [
+    @outlines(pattern.unsigned, words, alone),
+    @outlines(pattern.positive, words, alone),
+    @outlines(Affixes { ..pattern.unsigned, suffix: [] }, words),
+    @outlines(Affixes { ..pattern.unsigned, prefix: [] }, words),
   ]
 
-  credits.any(shell => shell.around(words).any(credit => debts.has(credit)))
+  credits.any(outlines => outlines.any(credit => debts.has(credit)))
 }
 
-// A number that's alone may have the mark for approximately.
-fn Locale.shells_alone(self, affixes: Affixes) -> List<Shell> {
-  shell = @shell_of(affixes)
-  [shell, Shell { ..shell, outer: @description.approximately + shell.outer }]
-}
-
-// A Wording's fingerprints. To join the texts themselves would copy a long pattern for each row.
-data Word { before: Fingerprint, after: Fingerprint, is_sign_inside: Bool }
-
-fn Word.new(wording: Wording) -> Word {
-  Word {
-    before: fingerprint_of(wording.prefix),
-    after: fingerprint_of(wording.suffix),
-    is_sign_inside: wording.is_sign_inside,
+// Returns a number's outline with each opening and each word. A word's Bool says whether the sign
+// goes inside it.
+fn Locale.outlines(
+  self,
+  affixes: Affixes,
+  words: [(Outline, Bool)],
+  openings: [Str] = [""],
+) -> List<Outline> {
+  (rest, last_sign) = affixes.split_sign()
+  sign = @frame_of(last_sign).outline()
+  var outlines = List<Outline>()
+  for opening in openings {
+    outer = @frame_of(rest, opening).outline()
+    for (word, is_sign_inside) in words {
+      outlines.push(
+        outer.around(if is_sign_inside { word.around(sign) } else { sign.around(word) })
+      )
+    }
   }
+
+  outlines
 }
 
-// Returns what comes before and after the digits, with each of the words.
-fn Shell.around(self, words: [Word]) -> List<(Fingerprint, Fingerprint)> {
-  outer = fingerprint_of(@outer)
-  sign = fingerprint_of(@sign)
-  after = fingerprint_of(@after)
-  words.map(word => {
-    inner = if word.is_sign_inside { word.before.then(sign) } else { sign.then(word.before) }
-    (outer.then(inner), word.after.then(after))
-  })
+// Stands for a Frame without its neutral characters. To nest the frames themselves would copy a
+// long pattern for each row.
+data Outline { before: Fingerprint, after: Fingerprint }
+
+fn Frame.outline(self) -> Outline {
+  Outline { before: fingerprint_of(@before), after: fingerprint_of(@after) }
+}
+
+fn Outline.around(self, inner: Outline) -> Outline {
+  Outline { before: @before.then(inner.before), after: inner.after.then(@after) }
 }
 
 // Accents are kept apart, since one that begins a text joins the letter that ends another.
-fn fingerprint_of(text: Str) -> Fingerprint {
-  Fingerprint(unicode.nfd(look_of(text)).chars.filter(char => not is_neutral(char)))
+fn fingerprint_of(look: Str) -> Fingerprint {
+  Fingerprint(unicode.nfd(look).chars.filter(char => not is_neutral(char)))
 }
 
-fn are_all_in_words(chars: [Char], wordings: [Wording]) -> Bool {
-  in_words = Set.of(wordings.flat_map(wording => Frame(wording.prefix, wording.suffix).chars()))
-  chars.all(char => in_words.has(char))
+// With the separator x, the word 0x and the pattern "0;x0", 3000 to 5 is "3x x 5" and 3 to -5 is
+// "3 x x5". A reader who takes the wrong x for the separator finds the wrong sign.
+fn Locale.could_separator_hide_mark(
+  self,
+  pattern: Pattern,
+  wordings: [Wording],
+  mark: [Char],
+) -> Bool {
+  // The separator is written once in either reading, so it can move a mark but can't supply one.
+  // That takes a word. If the mark has a character that no word has, a reader can find the debts by
+  // it. Such a mark is safe, though `could_misplace` might refuse it.
+  var frames = wordings.map(word_frame)
+  in_words = Set.of(frames.flat_map(frame => frame.chars()))
+  if not mark.all(char => in_words.has(char)) { return false }
+
+  for affixes in [pattern.negative, pattern.unsigned, pattern.positive] {
+    (rest, last_sign) = affixes.split_sign()
+    frames.append([@frame_of(rest), @frame_of(last_sign)])
+  }
+
+  could_misplace(look_of(@description.range_separator), frames)
 }
 
-// With the separator x, the word 0x and the pattern "0;x0", "3x x 5" and "3 x x5" look the same.
-// For that, the separator has to be found again both in what precedes it and in what follows it.
-// This errs toward finding it, since it may be spread over several texts.
-fn Locale.could_misplace_separator(self, pattern: Pattern, wordings: [Wording]) -> Bool {
-  separator = look_of(@description.range_separator)
+// Whether the separator could be found again both in the end before it and in the end after it.
+// This errs toward finding it, since it may be spread over several frames.
+fn could_misplace(separator: Str, frames: [Frame]) -> Bool {
   letters = Set.of(separator.char_list())
-  shells = [pattern.negative, pattern.unsigned, pattern.positive].map(half => @shell_of(half))
-  preceding = wordings.map(wording => wording.suffix) + shells.map(shell => shell.after)
-  following =
-    wordings.map(wording => wording.prefix) + shells.flat_map(shell => [shell.outer, shell.sign])
-
-  preceding.map(look_of).any(look => {
-    look.contains(separator) or (look.chars.last() is some(char) and letters.has(char))
+  blends_into_first = frames.any(frame => {
+    frame.after.contains(separator)
+      or (frame.after.chars.last() is some(char) and letters.has(char))
   })
-    and following.map(look_of).any(look => {
-      look.contains(separator) or (look.chars.first() is some(char) and letters.has(char))
-    })
+
+  blends_into_first and frames.any(frame => {
+    frame.before.contains(separator)
+      or (frame.before.chars.first() is some(char) and letters.has(char))
+  })
 }

@@ -2,18 +2,37 @@
 
 part of locale
 
-// What a reader sees before and after the digits, as `look_of` gives it. `last_word` is the end of
-// `before` that had no gap in it.
-data Frame { before: Text, last_word: Text, after: Text }
+// What a reader sees before and after the digits, as `look_of` gives it. A pattern, a word and a
+// mark each make one. `written_before` is `before` as it was given, with its spaces.
+data Frame { before: Text, after: Text, written_before: Text }
 
-fn Frame.new(before: Str, after: Str = "") -> Frame {
-  (shown, _) = unicode.split_suffix_where(before, char => not is_visible(char))
-  (_, last_word) = unicode.split_suffix_where(shown, char => not is_gap(char))
-  Frame { before: look_of(before), last_word: look_of(last_word), after: look_of(after) }
+fn Frame.new(take before: Text, after: Str = "") -> Frame {
+  Frame { before: look_of(before), after: look_of(after), written_before: before }
 }
 
-fn Frame.looks_like(self, other: Frame) -> Bool {
-  @before == other.before and @after == other.after
+fn word_frame(wording: Wording) -> Frame { Frame(wording.prefix, wording.suffix) }
+
+// `opening` is written first, as the mark for approximately is.
+fn Locale.frame_of(self, affixes: Affixes, opening: Str = "") -> Frame {
+  before = @sketch(affixes.prefix)
+  Frame(if opening.is_empty() { before } else { opening + before }, @sketch(affixes.suffix))
+}
+
+// A currency's symbol is left blank, since it may be empty, and moving it doesn't make an amount
+// look like a debt.
+fn Locale.sketch(self, tokens: [Token]) -> Text {
+  var text = ""
+  for token in tokens {
+    match token {
+      :literal(char) => text.push_char(char)
+      :minus => text.add(@description.minus)
+      :plus => text.add(@description.plus)
+      :percent => text.add(@description.percent)
+      :currency => text.push(' ')
+    }
+  }
+
+  text
 }
 
 // Whether it has a dash where a minus could be, or opens an accountant's parenthesis.
@@ -37,18 +56,24 @@ fn leaves_parenthesis_open(text: Str) -> Bool {
   depth > 0
 }
 
-// Whether 5 would look like .5. After a letter, as in "ca.5", a point ends an abbreviation.
+// Whether 5 would look like .5.
 fn Frame.starts_fraction(self, decimal: Str) -> Bool {
-  ends_abbreviation = @last_word.strip_suffix(decimal) is some(rest)
+  @before.ends_with(decimal) and not ends_with_abbreviation(@written_before, decimal)
+}
+
+// A point that touches a letter, as in "ca.5", belongs to the word.
+fn ends_with_abbreviation(text: Str, point: Str) -> Bool {
+  (shown, _) = unicode.split_suffix_where(text, char => not is_visible(char))
+  (_, last_word) = unicode.split_suffix_where(shown, char => not is_gap(char))
+  look_of(last_word).strip_suffix(point) is some(rest)
     and rest.chars.last() is some(char)
     and unicode.category(char).label[0] is 'L' | 'M'
-  @before.ends_with(decimal) and not ends_abbreviation
 }
 
 fn Frame.chars(self) -> List<Char> { @before.char_list() + @after.char_list() }
 
-// The looks of the locale's marks that give a number another sign or size.
-data Cues { minus: Text, decimals: List<Text> }
+// The looks of the locale's marks that change what a number means.
+data Cues { minus: Text, decimals: List<Text>, approximately: Frame }
 
 // Returns what's wrong with writing this around a number that isn't negative.
 fn Cues.problem_with(self, frame: Frame) -> Problem? {
@@ -69,10 +94,10 @@ fn Locale.check_frames(self) fails InvalidLocale {
   cues = Cues {
     minus: look_of(@description.minus),
     decimals: [look_of(@separators.decimal), look_of(@money_separators.decimal)],
+    approximately: Frame(@description.approximately),
   }
 
-  approximately = Frame(@description.approximately)
-  if cues.problem_with(approximately) is some(problem) { refuse("approximately", problem) }
+  if cues.problem_with(cues.approximately) is some(problem) { refuse("approximately", problem) }
   if cues.looks_like_debt(Frame(@description.plus)) { refuse("plus", :looks_negative) }
 
   separator = @description.range_separator
@@ -80,22 +105,21 @@ fn Locale.check_frames(self) fails InvalidLocale {
     refuse("range_separator", problem)
   }
 
-  check_words("short_forms", @short_forms, cues, approximately)
-  check_words("long_forms", @long_forms, cues, approximately)
-  @check_signs("plain_pattern", @plain, cues, approximately)
-  @check_signs("percent_pattern", @percent, cues, approximately)
-  @check_signs("currency_pattern", @currency, cues, approximately)
-  @check_signs("accounting_pattern", @accounting, cues, approximately)
+  check_word_frames("short_forms", @short_forms, cues)
+  check_word_frames("long_forms", @long_forms, cues)
+  @check_pattern_frames("plain_pattern", @plain, cues)
+  @check_pattern_frames("percent_pattern", @percent, cues)
+  @check_pattern_frames("currency_pattern", @currency, cues)
+  @check_pattern_frames("accounting_pattern", @accounting, cues)
 }
 
-fn check_words(field: Str, forms: ShortForms, cues: Cues, approximately: Frame)
-    fails InvalidLocale {
+fn check_word_frames(field: Str, forms: ShortForms, cues: Cues) fails InvalidLocale {
   for row in forms.rows {
     for wording in row.wordings() {
-      word = Frame(wording.prefix, wording.suffix)
+      word = word_frame(wording)
       if cues.looks_like_debt(word) { refuse_row(field, row.magnitude, :looks_negative) }
       if cues.starts_fraction(word) { refuse_row(field, row.magnitude, :starts_fraction) }
-      if word.before == approximately.before { refuse("approximately", :same_as(field)) }
+      if word.before == cues.approximately.before { refuse("approximately", :same_as(field)) }
     }
   }
 }
@@ -110,45 +134,15 @@ fn joins_evenly(separator: Str) -> Bool {
     and before.chars.any(is_gap) == after.chars.any(is_gap)
 }
 
-fn Locale.check_signs(self, field: Str, pattern: Pattern, cues: Cues, approximately: Frame)
-    fails InvalidLocale {
-  negative = @frame_of(pattern.negative)
-  credits = [@frame_of(pattern.unsigned), @frame_of(pattern.positive)]
-  if credits.any(credit => credit.looks_like(negative)) { refuse(field, :no_sign) }
-  for credit in credits {
+fn Locale.check_pattern_frames(self, field: Str, pattern: Pattern, cues: Cues) fails InvalidLocale {
+  signs = @sign_frames(pattern)
+
+  // The credit in "-0;-0" also looks negative, but this is the better reason.
+  if signs.are_alike() { refuse(field, :no_sign) }
+  for credit in signs.credits {
     if cues.problem_with(credit) is some(problem) { refuse(field, problem) }
   }
 
-  if cues.starts_fraction(negative) { refuse(field, :starts_fraction) }
-  if negative.looks_negative() { return }
-
-  // Any other way to mark a debt, such as "5 CR" or "▲5", needs a character that a credit could
-  // only get from a word.
-  in_credits = Set.of(credits.flat_map(credit => credit.chars()) + approximately.chars())
-  marks = negative.chars().filter(char => not is_neutral(char) and not in_credits.has(char))
-  if marks.is_empty() or @words_could_hide_sign(pattern, marks) { refuse(field, :no_sign) }
-}
-
-// Any credit might have these, from a plus or the end of "5.–", so they don't tell a debt from one.
-fn is_neutral(char: Char) -> Bool { char is '+' | '.' | ',' | '-' }
-
-fn Locale.frame_of(self, affixes: Affixes) -> Frame {
-  Frame(@sketch(affixes.prefix), @sketch(affixes.suffix))
-}
-
-// A currency's symbol is left blank, since it may be empty, and moving it doesn't make an amount
-// look like a debt.
-fn Locale.sketch(self, tokens: [Token]) -> Text {
-  var text = ""
-  for token in tokens {
-    match token {
-      :literal(char) => text.push_char(char)
-      :minus => text.add(@description.minus)
-      :plus => text.add(@description.plus)
-      :percent => text.add(@description.percent)
-      :currency => text.push(' ')
-    }
-  }
-
-  text
+  if cues.starts_fraction(signs.debt) { refuse(field, :starts_fraction) }
+  if not @can_tell_debts(pattern, signs, cues.approximately) { refuse(field, :no_sign) }
 }

@@ -92,6 +92,16 @@ pub fn Affixes.count(self, wanted: Token) -> Int {
   @prefix.count(token => token == wanted) + @suffix.count(token => token == wanted)
 }
 
+// Returns it without the sign that ends its prefix, if one does, and then that sign by itself. A
+// word may come between the two, as in "elfu -5".
+pub fn Affixes.split_sign(self) -> (Affixes, Affixes) {
+  at = @prefix.size - if @prefix.last() is some(:minus | :plus) { 1 } else { 0 }
+  (
+    Affixes { prefix: @prefix[..at], suffix: @suffix },
+    Affixes { prefix: @prefix[at..], suffix: [] },
+  )
+}
+
 fn Affixes.after(self, sign: Token) -> Affixes {
   Affixes { prefix: [sign] + @prefix, suffix: @suffix }
 }
