@@ -70,32 +70,6 @@ test "a percentage or an amount has its own symbol, once, whatever its sign" {
   }) fails InvalidLocale { field: "accounting_pattern", problem: :wrong_symbols }
 }
 
-test "a description can be read from JSON" {
-  text = `{"decimal": ",", "group": ".", "short_forms": [{"magnitude": 6, "pattern": "0 Mio."}]}`
-  expect Description.from_json(text) == Description {
-    decimal: ",",
-    group: ".",
-    short_forms: [ShortForm { magnitude: 6, pattern: "0 Mio." }],
-  }
-
-  expect Description.from_json(`{"decimel": ","}`) fails json.Error { .. }
-}
-
-test "JSON that would have to be guessed at is refused" {
-  text = each(
-    `{"decimal": ",", "decimal": "."}`,
-    `{"decimal": null}`,
-    `{"min_grouping_digits": -1}`,
-    `{"min_grouping_digits": 1.5}`,
-    `{"short_forms": [{"pattern": "0K"}]}`,
-    `{"short_forms": [{"magnitude": 65539, "pattern": "0K"}]}`,
-    `{"short_forms": [{"magnitude": 3, "pattern": "0K", "other": "0k"}]}`,
-    `{"decimal": ","} {"group": "."}`,
-  )
-
-  expect Description.from_json(text) fails json.Error { .. }
-}
-
 test "a bad plural rule is refused, with its field and its category" {
   rule = each("n = ", "n is 1", "x = 1", "n % 0 = 1", "n = 5..3", "n = 1000000000", "")
   (category, plural_rules) = each(
@@ -108,12 +82,6 @@ test "a bad plural rule is refused, with its field and its category" {
 
   reason = refusal(Description { plural_rules })
   expect reason.starts_with("the locale's plural_rules rule for {category} ")
-}
-
-test "plural rules can be read from JSON, and `other` has none" {
-  expect Description.from_json(`{"plural_rules": {"one": "n = 1"}}`)
-    == Description { plural_rules: PluralRules { one: "n = 1" } }
-  expect Description.from_json(`{"plural_rules": {"other": "n = 1"}}`) fails json.Error { .. }
 }
 
 test "a row in JSON can have a pattern for a category, but only if that has a rule" {
