@@ -28,19 +28,29 @@ fn read_digits(text: Str) -> List<Char> fails InvalidLocale {
   digits
 }
 
-// Checks a character that's written beside a number's digits.
-fn check_char(field: Str, char: Char, digits: [Char]) fails InvalidLocale {
-  claim if succeeds { not is_digit_code(Int(char), digits) }
+// Returns what's wrong with writing a character beside a number's digits.
+fn harm_of_char(char: Char, digits: [Char]) -> Harm? {
+  claim if result is none { not is_digit_code(Int(char), digits) }
 
-  if reads_as_digit(char, digits) { refuse(field, :has_digit) }
-  if disturbs_digits(char) { refuse(field, :disturbs_digits) }
+  if reads_as_digit(char, digits) { return :has_digit }
+  if disturbs_digits(char) { :disturbs_digits } else { none }
+}
+
+fn harm_of_text(text: Str, digits: [Char]) -> Harm? {
+  claim if result is none { has_no_digit(text, digits) }
+
+  for char in text.chars {
+    if harm_of_char(char, digits) is some(harm) { return harm }
+  }
+
+  none
 }
 
 fn check_mark(field: Str, mark: Str, digits: [Char]) fails InvalidLocale {
   claim if succeeds { has_no_digit(mark, digits) }
 
   if mark.is_empty() { refuse(field, :empty) }
-  for char in mark.chars { check_char(field, char, digits) }
+  if harm_of_text(mark, digits) is some(harm) { refuse(field, harm.in_field) }
 }
 
 fn check_separator(field: Str, mark: Str, digits: [Char]) fails InvalidLocale {
@@ -56,27 +66,30 @@ fn check_differs(field: Str, mark: Str, other_field: Str, other: Str) fails Inva
   if look_of(mark) == look_of(other) { refuse(field, :same_as(other_field)) }
 }
 
-// Three marks can come between digits, and a reader has to know which is which. Only the one for
-// groups may be a space, since it doesn't change the number.
-fn read_separators(
-  description: Description,
-  field_prefix: Str,
-  decimal: Str,
-  group: Str,
-  digits: [Char],
-) -> Separators fails InvalidLocale {
+// A description has two pairs of separators, in these fields.
+table SeparatorFields | decimal: Str       | group: Str {
+  usual               | "decimal"          | "group"
+  money               | "currency_decimal" | "currency_group"
+}
+
+// Only the separator for groups may be a space, since it doesn't change the number.
+fn read_separators(fields: SeparatorFields, decimal: Str, group: Str, digits: [Char]) -> Separators
+    fails InvalidLocale {
   claim if succeeds { result.decimal == decimal and result.group == group }
   claim if succeeds { separators_have_no_digit(result, digits) }
 
-  decimal_field = "{field_prefix}decimal"
-  group_field = "{field_prefix}group"
-  check_separator(decimal_field, decimal, digits)
-  check_separator(group_field, group, digits)
-  check_visible(decimal_field, decimal)
-  check_differs(group_field, group, decimal_field, decimal)
-  check_differs("range_separator", description.range_separator, decimal_field, decimal)
-  check_differs("range_separator", description.range_separator, group_field, group)
+  check_separator(fields.decimal, decimal, digits)
+  check_separator(fields.group, group, digits)
+  check_visible(fields.decimal, decimal)
+  check_differs(fields.group, group, fields.decimal, decimal)
   Separators { decimal, group }
+}
+
+// A range's separator comes between digits too, so it mustn't make the range look like one number.
+fn check_range_separator(mark: Str, fields: SeparatorFields, separators: Separators)
+    fails InvalidLocale {
+  check_differs("range_separator", mark, fields.decimal, separators.decimal)
+  check_differs("range_separator", mark, fields.group, separators.group)
 }
 
 // `symbol` is the one that the pattern has to have, with each sign.
@@ -95,7 +108,9 @@ fn check_affixes(field: Str, affixes: Affixes, symbol: Token?, digits: [Char]) f
   claim if succeeds { affixes_have_no_digit(affixes, digits) }
 
   for token in affixes.prefix + affixes.suffix {
-    if token is :literal(char) { check_char(field, char, digits) }
+    if token is :literal(char) and harm_of_char(char, digits) is some(harm) {
+      refuse(field, harm.in_field)
+    }
   }
 
   for token in [Token.percent, Token.currency] {
@@ -121,19 +136,10 @@ fn read_forms(
 
   for row in short_forms.rows {
     for wording in row.wordings() {
-      check_word(field, row.magnitude, wording.prefix, digits)
-      check_word(field, row.magnitude, wording.suffix, digits)
+      found = harm_of_text(wording.prefix, digits) else harm_of_text(wording.suffix, digits)
+      if found is some(harm) { refuse_row(field, row.magnitude, harm.in_row) }
     }
   }
 
   short_forms
-}
-
-fn check_word(field: Str, magnitude: u16, word: Str, digits: [Char]) fails InvalidLocale {
-  claim if succeeds { has_no_digit(word, digits) }
-
-  for char in word.chars {
-    if reads_as_digit(char, digits) { refuse_row(field, magnitude, :has_digit) }
-    if disturbs_digits(char) { refuse_row(field, magnitude, :disturbs_digits) }
-  }
 }

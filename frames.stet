@@ -76,7 +76,7 @@ fn Frame.chars(self) -> List<Char> { @before.char_list() + @after.char_list() }
 data Cues { minus: Text, decimals: List<Text>, approximately: Frame }
 
 // Returns what's wrong with writing this around a number that isn't negative.
-fn Cues.problem_with(self, frame: Frame) -> Problem? {
+fn Cues.harm_of(self, frame: Frame) -> Harm? {
   if @looks_like_debt(frame) { return :looks_negative }
   if @starts_fraction(frame) { return :starts_fraction }
   none
@@ -97,12 +97,12 @@ fn Locale.check_frames(self) fails InvalidLocale {
     approximately: Frame(@description.approximately),
   }
 
-  if cues.problem_with(cues.approximately) is some(problem) { refuse("approximately", problem) }
+  if cues.harm_of(cues.approximately) is some(harm) { refuse("approximately", harm.in_field) }
   if cues.looks_like_debt(Frame(@description.plus)) { refuse("plus", :looks_negative) }
 
   separator = @description.range_separator
-  if not joins_evenly(separator) and cues.problem_with(Frame(separator)) is some(problem) {
-    refuse("range_separator", problem)
+  if not joins_evenly(separator) and cues.harm_of(Frame(separator)) is some(harm) {
+    refuse("range_separator", harm.in_field)
   }
 
   check_word_frames("short_forms", @short_forms, cues)
@@ -117,8 +117,7 @@ fn check_word_frames(field: Str, forms: ShortForms, cues: Cues) fails InvalidLoc
   for row in forms.rows {
     for wording in row.wordings() {
       word = word_frame(wording)
-      if cues.looks_like_debt(word) { refuse_row(field, row.magnitude, :looks_negative) }
-      if cues.starts_fraction(word) { refuse_row(field, row.magnitude, :starts_fraction) }
+      if cues.harm_of(word) is some(harm) { refuse_row(field, row.magnitude, harm.in_row) }
       if word.before == cues.approximately.before { refuse("approximately", :same_as(field)) }
     }
   }
@@ -140,7 +139,7 @@ fn Locale.check_pattern_frames(self, field: Str, pattern: Pattern, cues: Cues) f
   // The credit in "-0;-0" also looks negative, but this is the better reason.
   if signs.are_alike() { refuse(field, :no_sign) }
   for credit in signs.credits {
-    if cues.problem_with(credit) is some(problem) { refuse(field, problem) }
+    if cues.harm_of(credit) is some(harm) { refuse(field, harm.in_field) }
   }
 
   if cues.starts_fraction(signs.debt) { refuse(field, :starts_fraction) }

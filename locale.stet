@@ -60,7 +60,8 @@ pub type Locale {
   claim every row in @long_forms.rows { row_has_no_digit(row, @digits) }
 
 // Checks all of a description, so that formatting can't fail. It refuses digits, separators and
-// signs that a reader couldn't tell apart.
+// signs that a reader couldn't tell apart. If there are several faults, the first check that finds
+// one gives the reason.
 pub fn Locale.new(take description: Description) -> Locale fails InvalidLocale {
   // The digits, marks and separators that it writes are the ones that were described.
   spec given = old description
@@ -83,11 +84,14 @@ pub fn Locale.new(take description: Description) -> Locale fails InvalidLocale {
   check_visible("approximately", description.approximately)
   check_differs("plus", description.plus, "minus", description.minus)
 
-  separators = read_separators(description, "", description.decimal, description.group, digits)
+  separators = read_separators(:usual, description.decimal, description.group, digits)
+  check_range_separator(description.range_separator, :usual, separators)
   money_decimal = description.currency_decimal else description.decimal
   money_group = description.currency_group else description.group
+  money_separators = read_separators(:money, money_decimal, money_group, digits)
+  check_range_separator(description.range_separator, :money, money_separators)
+
   accounting_pattern = description.accounting_pattern else description.currency_pattern
-  money_separators = read_separators(description, "currency_", money_decimal, money_group, digits)
   plain = read_pattern("plain_pattern", description.plain_pattern, none, digits)
   percent = read_pattern("percent_pattern", description.percent_pattern, :percent, digits)
   currency = read_pattern("currency_pattern", description.currency_pattern, :currency, digits)

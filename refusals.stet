@@ -43,6 +43,15 @@ pub InvalidLocale is Shown {
   }
 }
 
+// The ways in which text beside the digits can mislead. The same checks find them in a field and in
+// a table's row, but each of those has its own type of reason.
+table Harm        | in_field: Problem | in_row: ShortFormFault {
+  has_digit       | :has_digit        | :has_digit
+  disturbs_digits | :disturbs_digits  | :disturbs_digits
+  looks_negative  | :looks_negative   | :looks_negative
+  starts_fraction | :starts_fraction  | :starts_fraction
+}
+
 fn refuse(field: Str, take problem: Problem) -> never fails InvalidLocale {
   fail InvalidLocale { field, problem }
 }
