@@ -5,8 +5,8 @@
 // for the claims what that has to give.
 
 part description, fields, frames, debts, refusals
-part formatting, ranges, agreement
-part written, proofs/stray_digits
+part choosing, formatting, ranges, agreement
+part written, stray_digits, proofs/stray_digits
 
 import format { Levels, Reader }
 import json { Json }

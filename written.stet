@@ -1,5 +1,5 @@
-// The text that each number has to come out as. Only claims use these, and they're kept apart from
-// the code in formatting.stet so that one slip can't change both.
+// The digits and the text that each number has to come out as. Only claims use these, and they're
+// kept apart from the code that formats so that one slip can't change both.
 
 part of locale
 
@@ -39,6 +39,8 @@ spec fn wanted_compact_precision(
   if word_power(value, forms) == 0 { :places(0, places) } else { :whole_or_significant(2) }
 }
 
+// Whether the figure is the value rounded to `places`, with all of them shown and no word. That's
+// only asked of a value under 1000 whose table has no word for it, before or after that rounding.
 spec fn is_in_full_if_small(
   figure: Figure,
   value: Number,
@@ -270,55 +272,13 @@ spec fn Locale.in_groups(self, digits: [Digit], sizes: [Size], separator: [u8]) 
   @in_groups(digits[..at], sizes[..sizes.size - 1], separator) + separator + @spelled(digits[at..])
 }
 
-// Whether a reader finds exactly these digits in the text, in this order, whatever the labels say.
-spec fn Locale.shows(self, text: [u8], digits: [Digit]) -> Bool {
-  is_utf8(text)
-    and utf8_chars(text).filter(code => is_digit_code(code, @digits))
-      == digits.map(digit => Int(@digits[digit]))
+spec fn Locale.spelled(self, digits: [Digit]) -> [u8] {
+  digits.flat_map(digit => "{@digits[digit]}".bytes)
 }
 
-// Whether a code point is one of the locale's digits, or a digit of any other script.
-spec fn is_digit_code(code: Int, digits: [Char]) -> Bool {
-  0 <= code < 0x11_0000
-    and Char.of(u32(code)) is some(char)
-    and (digits.has(char) or unicode.is_digit(char))
-}
-
-spec fn are_all_different(chars: [Char]) -> Bool {
-  every i in 0..chars.size {
-    every j in 0..i { chars[j] != chars[i] }
-  }
-}
-
-spec fn has_no_digit(text: Str, digits: [Char]) -> Bool {
-  every char in text.char_list() { not is_digit_code(Int(char), digits) }
-}
-
-spec fn tokens_have_no_digit(tokens: [Token], digits: [Char]) -> Bool {
-  every token in tokens {
-    if token is :literal(char) { not is_digit_code(Int(char), digits) }
-  }
-}
-
-spec fn affixes_have_no_digit(affixes: Affixes, digits: [Char]) -> Bool {
-  tokens_have_no_digit(affixes.prefix, digits) and tokens_have_no_digit(affixes.suffix, digits)
-}
-
-spec fn pattern_has_no_digit(pattern: Pattern, digits: [Char]) -> Bool {
-  affixes_have_no_digit(pattern.unsigned, digits)
-    and affixes_have_no_digit(pattern.negative, digits)
-    and affixes_have_no_digit(pattern.positive, digits)
-}
-
-spec fn separators_have_no_digit(separators: Separators, digits: [Char]) -> Bool {
-  has_no_digit(separators.decimal, digits) and has_no_digit(separators.group, digits)
-}
-
-spec fn row_has_no_digit(row: Row, digits: [Char]) -> Bool {
-  wording_has_no_digit(row.usual, digits)
-    and every wording in row.plurals { wording_has_no_digit(wording, digits) }
-}
-
-spec fn wording_has_no_digit(wording: Wording, digits: [Char]) -> Bool {
-  has_no_digit(wording.prefix, digits) and has_no_digit(wording.suffix, digits)
+// A figure in this locale's digits, with no groups, sign or symbol.
+spec fn Locale.digit_text(self, figure: Figure, style: Style) -> [u8] {
+  if figure.fraction.size == 0 { return @spelled(figure.integer) }
+  separators = if style is :currency(_) | :accounting(_) { @money_separators } else { @separators }
+  @spelled(figure.integer) + separators.decimal.bytes + @spelled(figure.fraction)
 }
