@@ -13,7 +13,7 @@ pub fn Locale.plural_category(
 
   figure = @figure_for(value, options)
   (integer, fraction) = figure.in_full()
-  @plurals.category_of(Operands { integer, fraction, exponent: figure.short_form?.power else 0 })
+  @plurals.category_of(Operands { integer, fraction, exponent: figure.power() })
 }
 
 // A compact number's own word goes by the digits beside it, so 1.5 million is judged as 1.5.

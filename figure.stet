@@ -95,7 +95,7 @@ pub fn Figure.in_full(self) -> (List<Digit>, List<Digit>) {
   claim result.1.size == max(@fraction.size - power, 0)
   claim value_of(result.0 + result.1) == value_of(@integer + @fraction) * Int(10).power(zeros)
 
-  point = @integer.size + (@short_form?.power else 0)
+  point = @integer.size + @power()
   var digits = @integer + @fraction
   digits.grow_to(point, 0)
   proof padding_scales(digits, 0, @integer + @fraction, zeros)

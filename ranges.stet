@@ -55,16 +55,16 @@ pub fn Locale.format_range(
     return out
   }
 
-  has_short_form = first.is_shortened() or second.is_shortened()
   affixes = @pattern_for(options.style).unsigned
   if @sharing_would_mislead(first, second, options) or @is_one_character(affixes, options.style) {
     @write_number(edit out, first, options)
     @write_range_separator(edit out, is_spaced: true)
     @write_number(edit out, second, options)
   } else {
+    // The ends have the same power here, so both have a word or neither does.
     @write_prefix(edit out, affixes.prefix, options.style)
     @write_figure(edit out, first, options)
-    @write_range_separator(edit out, is_spaced: has_short_form)
+    @write_range_separator(edit out, is_spaced: first.is_shortened())
     @write_figure(edit out, second, options)
     @write_suffix(edit out, affixes.suffix, options.style)
   }
