@@ -46,6 +46,12 @@ fn harm_of_text(text: Str, digits: [Char]) -> Harm? {
   none
 }
 
+fn harm_of_wording(wording: Wording, digits: [Char]) -> Harm? {
+  claim if result is none { wording_has_no_digit(wording, digits) }
+
+  harm_of_text(wording.prefix, digits) else harm_of_text(wording.suffix, digits)
+}
+
 fn check_mark(field: Str, mark: Str, digits: [Char]) fails InvalidLocale {
   claim if succeeds { has_no_digit(mark, digits) }
 
@@ -136,8 +142,9 @@ fn read_forms(
 
   for row in short_forms.rows {
     for wording in row.wordings() {
-      found = harm_of_text(wording.prefix, digits) else harm_of_text(wording.suffix, digits)
-      if found is some(harm) { refuse_row(field, row.magnitude, harm.in_row) }
+      if harm_of_wording(wording, digits) is some(harm) {
+        refuse_row(field, row.magnitude, harm.in_row)
+      }
     }
   }
 
