@@ -1,4 +1,4 @@
-// What a reader makes of a text, whatever it's labeled as.
+// What a reader makes of a character or a text, whatever it's labeled as.
 
 import unicode
 
@@ -30,11 +30,30 @@ pub fn is_gap(char: Char) -> Bool {
   char.is_space() or (not is_visible(char) and unicode.char_width(char) > 0)
 }
 
+// Whether it's a space that's labeled apart from the word beside it. A tab isn't one.
+pub fn is_space(char: Char) -> Bool { unicode.category(char) is :space_separator }
+
+// Whether this character of a currency's symbol has to be kept apart from the digits. It's CLDR's
+// rule, which gives $5 but CHF 5, and keeps "Rs." from looking like the start of a fraction.
+pub fn needs_gap(edge: Char?) -> Bool {
+  edge is some(char) and unicode.category(char).label[0] is not 'S' | 'Z'
+}
+
 // Whether it could be taken for a minus. Unicode counts wavy lines as dashes, but readers don't.
 fn is_dash(char: Char) -> Bool {
   char is '−' | '˗' | '➖'
     or (unicode.category(char) is :dash_punctuation and char is not '〜' | '〰')
 }
+
+// These two find signs for different jobs. A currency's symbol is checked once, so it can go by its
+// whole look. Only its ends can touch the digits or lead the amount, so "a-b" has no sign.
+pub fn has_sign_at_end(look: Str) -> Bool {
+  look.starts_with("-") or look.starts_with("+") or look.ends_with("-") or look.ends_with("+")
+}
+
+// A plus anywhere in a pattern keeps a range's ends from sharing its text. That's asked for each
+// range, so this lists the characters whose look is "+", and doesn't build a look to find out.
+pub fn looks_like_plus(char: Char) -> Bool { char is '+' | '⁺' | '₊' | '\u{fb29}' | '﹢' | '＋' }
 
 // A reader takes any script's digits as part of a number, and not only the locale's own.
 pub fn reads_as_digit(char: Char, locale_digits: [Char]) -> Bool {
@@ -69,11 +88,23 @@ pub fn can_stand_for(char: Char, value: Int) -> Bool {
   unicode.category(char).label[0] != 'N' and not chinese_above_nine.chars.has(look)
 }
 
-// A control character can erase digits or break their line, and U+202E writes 1234 as 4321.
-pub fn disturbs_digits(char: Char) -> Bool {
-  char == '\u{202e}'
-    or (char != '\t'
-      and unicode.category(char) is :control | :line_separator | :paragraph_separator)
+// A description lays out the whole number, so it may space it with a tab and arrange its direction.
+// It just can't have U+202E, which writes 1234 as 4321.
+pub fn disturbs_digits_in_description(char: Char) -> Bool {
+  char == '\u{202e}' or (char != '\t' and is_control_or_line_break(char))
+}
+
+// A currency's symbol is held to more, since it's put into any locale's layout and mustn't reach
+// past its own place there. A tab would move the digits, and an embedding, an override or an
+// isolate could reorder them, or pair up with the marks around a right-to-left symbol. Marks such
+// as U+200F open and close nothing, and real symbols have them, so they're allowed.
+pub fn disturbs_digits_in_symbol(char: Char) -> Bool {
+  is_control_or_line_break(char) or char is '\u{202a}'..='\u{202e}' | '\u{2066}'..='\u{2069}'
+}
+
+// One of these can erase digits or break their line.
+fn is_control_or_line_break(char: Char) -> Bool {
+  unicode.category(char) is :control | :line_separator | :paragraph_separator
 }
 
 // Between two runs of digits, one of these can make them swap places on the screen.

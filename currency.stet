@@ -3,7 +3,7 @@
 import bytes { Bytes }
 import json { Json }
 import unicode
-import ./appearance { look_of }
+import ./appearance { disturbs_digits_in_symbol, has_sign_at_end, look_of }
 
 // `places` is how many the currency usually has, such as 0 for yen and 3 for Kuwaiti dinars.
 pub type Currency { pub readonly symbol: Text, pub places: Size = 2 }
@@ -39,13 +39,9 @@ fn fault_in(symbol: Str) -> InvalidCurrency? {
   look = look_of(symbol)
   if has_sign_at_end(look) { return :looks_like_sign }
   if not has_matched_parentheses(look) { return :unmatched_parenthesis }
-  if symbol.chars.any(is_control) { return :disturbs_digits }
+  if symbol.chars.any(disturbs_digits_in_symbol) { return :disturbs_digits }
   if not symbol.is_empty() and not symbol.chars.any(can_name_currency) { return :not_a_symbol }
   none
-}
-
-fn has_sign_at_end(look: Str) -> Bool {
-  look.starts_with("-") or look.starts_with("+") or look.ends_with("-") or look.ends_with("+")
 }
 
 fn has_matched_parentheses(look: Str) -> Bool {
@@ -62,12 +58,6 @@ fn has_matched_parentheses(look: Str) -> Bool {
   }
 
   depth == 0
-}
-
-// Whether it could reach past the symbol, to erase the digits, break their line or reorder them.
-fn is_control(char: Char) -> Bool {
-  unicode.category(char) is :control | :line_separator | :paragraph_separator
-    or char is '\u{202a}'..='\u{202e}' | '\u{2066}'..='\u{2069}'
 }
 
 // A symbol with none of these, such as "1" or ".", reads as a part of the number.

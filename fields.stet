@@ -33,7 +33,7 @@ fn harm_of_char(char: Char, digits: [Char]) -> Harm? {
   claim if result is none { not is_digit_code(Int(char), digits) }
 
   if reads_as_digit(char, digits) { return :has_digit }
-  if disturbs_digits(char) { :disturbs_digits } else { none }
+  if disturbs_digits_in_description(char) { :disturbs_digits } else { none }
 }
 
 fn harm_of_text(text: Str, digits: [Char]) -> Harm? {

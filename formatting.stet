@@ -65,12 +65,6 @@ fn needs_gap_after(symbol: Str) -> Bool { needs_gap(symbol.chars.last()) }
 
 fn needs_gap_before(symbol: Str) -> Bool { needs_gap(symbol.chars.first()) }
 
-// Whether this character of a currency's symbol has to be kept apart from the digits. It's CLDR's
-// rule, which gives $5 but CHF 5, and keeps "Rs." from looking like the start of a fraction.
-fn needs_gap(edge: Char?) -> Bool {
-  edge is some(char) and unicode.category(char).label[0] is not 'S' | 'Z'
-}
-
 fn currency_symbol(style: Style) -> Str {
   claim result == symbol_of(style)
 
@@ -142,8 +136,6 @@ fn write_word(edit out: Formatted, kind: PartKind, text: Str) {
   out.add(kind, word)
   out.add(:literal, after)
 }
-
-fn is_space(char: Char) -> Bool { unicode.category(char) is :space_separator }
 
 fn Locale.write_digits(self, edit out: Formatted, figure: Figure, options: Options) {
   claim out.text.bytes == old out.text.bytes + @grouped_text(figure, options)

@@ -12,8 +12,8 @@ import format { Levels, Reader }
 import json { Json }
 import unicode
 import ./appearance {
-  can_stand_for, disturbs_digits, is_direction_mark, is_gap, is_right_to_left, is_visible,
-  look_as_digit, look_of, reads_as_digit,
+  can_stand_for, disturbs_digits_in_description, is_direction_mark, is_gap, is_right_to_left,
+  is_space, is_visible, look_as_digit, look_of, needs_gap, reads_as_digit,
 }
 import ./figure { Figure, Rules }
 import ./fingerprint { Fingerprint }

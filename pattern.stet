@@ -1,6 +1,6 @@
 // Reads CLDR number patterns, such as "#,##0.00 ¤;(#,##0.00 ¤)".
 
-import ./appearance { is_direction_mark }
+import ./appearance { is_direction_mark, looks_like_plus }
 
 pub type Token = literal(Char) | minus | plus | percent | currency
 
@@ -83,9 +83,9 @@ fn sets_direction(token: Token) -> Bool { token is :literal(char) and is_directi
 
 pub fn Affixes.writes_plus(self) -> Bool { @prefix.any(is_plus) or @suffix.any(is_plus) }
 
-// A reader can't tell that a plus was in quotes, and takes its small or fullwidth forms for it.
+// A reader can't tell that a plus was in quotes.
 fn is_plus(token: Token) -> Bool {
-  token is :plus | :literal('+' | '⁺' | '₊' | '\u{fb29}' | '﹢' | '＋')
+  token is :plus or (token is :literal(char) and looks_like_plus(char))
 }
 
 pub fn Affixes.count(self, wanted: Token) -> Int {
