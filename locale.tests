@@ -1,7 +1,4 @@
-fn refusal(description: Description) -> Text {
-  _ = Locale(description) catch e { return "{e}" }
-  "accepted"
-}
+import ./tests/helpers { refusal, verdict, with_rows }
 
 test refusal {
   Description {}                                 => "accepted"
@@ -15,21 +12,14 @@ test refusal {
   Description { plain_pattern: "n" }             => "the locale's plain_pattern has no 0 or #"
 }
 
-fn field_at_fault(description: Description) -> Text? {
-  _ = Locale(description) catch e { return e.field }
-  none
-}
-
-const no_digits = ShortForm { magnitude: 3, pattern: "K" }
-
 // Each has two faults, so these fix the order of the checks.
-test field_at_fault {
-  Description { decimal: "", group: "" }                                     => "decimal"
-  Description { digits: "0123", minus: "" }                                  => "digits"
-  Description { minus: "", plain_pattern: "n" }                              => "minus"
-  Description { plain_pattern: "n", plural_rules: PluralRules { one: "x" } } => "plain_pattern"
-  Description { plain_pattern: "0;0", short_forms: [no_digits] }             => "short_forms"
-  Description { plain_pattern: "0;0", approximately: "-" }                   => "approximately"
+test verdict {
+  Description { decimal: "", group: "" }                                     => "decimal empty"
+  Description { digits: "0123", minus: "" }                                  => "digits not_ten_digits"
+  Description { minus: "", plain_pattern: "n" }                              => "minus empty"
+  Description { plain_pattern: "n", plural_rules: PluralRules { one: "x" } } => "plain_pattern bad_pattern(no_digits)"
+  with_rows([(3, "K")], Description { plain_pattern: "0;0" })                => "short_forms 3 bad_pattern(no_digits)"
+  Description { plain_pattern: "0;0", approximately: "-" }                   => "approximately looks_negative"
 }
 
 test "there have to be ten different digits" {

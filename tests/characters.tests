@@ -1,13 +1,8 @@
 // Tries Unicode's characters in the places of a description where a reader has to recognize them.
 
-import numberformat { Description, Locale, ShortForm }
+import numberformat { Description }
 import unicode
-import ./helpers { chars_in }
-
-fn is_accepted(description: Description) -> Bool {
-  _ = Locale(description) catch _ { return false }
-  true
-}
+import ./helpers { chars_in, is_accepted, with_rows }
 
 test "no control, format character or space can carry a meaning alone" {
   for char in ["Cc", "Cf", "Z"].flat_map(chars_in) {
@@ -21,16 +16,12 @@ test "no control, format character or space can carry a meaning alone" {
       Description { range_separator: mark },
       Description { approximately: mark },
       Description { plain_pattern: "0;0{mark}" },
-      Description { short_forms: [thousands("0K"), millions("0K{mark}")] },
+      with_rows([(3, "0K"), (6, "0K{mark}")]),
     ]
 
     expect descriptions.filter(is_accepted) == []
   }
 }
-
-fn thousands(pattern: Str) -> ShortForm { ShortForm { magnitude: 3, pattern } }
-
-fn millions(pattern: Str) -> ShortForm { ShortForm { magnitude: 6, pattern } }
 
 const letters = "ABCDEFGHIJ"
 

@@ -1,11 +1,7 @@
-import numberformat { Currency, Description, Options, ShortForm }
-import ./helpers { formatted, labeled }
+import numberformat { Currency, Options }
+import ./helpers { formatted, labeled, with_rows }
 
-fn with_forms(rows: [(u16, Str)]) -> Description {
-  Description { short_forms: rows.map(((magnitude, pattern)) => ShortForm { magnitude, pattern }) }
-}
-
-const english = with_forms([(3, "0K"), (6, "0M"), (9, "0B"), (12, "0T")])
+const english = with_rows([(3, "0K"), (6, "0M"), (9, "0B"), (12, "0T")])
 const compact = Options { is_compact: true }
 
 fn short(value: Str) -> Text { formatted(value, compact, english).text }
@@ -54,7 +50,7 @@ test short_with {
 }
 
 test "short forms needn't go by thousands" {
-  japanese = with_forms([(4, "0万"), (8, "0億")])
+  japanese = with_rows([(4, "0万"), (8, "0億")])
   texts = ["9999", "9999.5", "12345678", "99995000"].map(
     value => formatted(value, compact, japanese).text
   )
@@ -62,9 +58,9 @@ test "short forms needn't go by thousands" {
 }
 
 test "a short form's word is labeled apart from its space" {
-  expect labeled(formatted("1200000", compact, with_forms([(6, "0\u{a0}Mio'.'")])))
+  expect labeled(formatted("1200000", compact, with_rows([(6, "0\u{a0}Mio'.'")])))
     == "integer[1] decimal[.] fraction[2] literal[\u{a0}] compact[Mio.]"
-  expect labeled(formatted("2000", compact, with_forms([(3, "elfu 0")])))
+  expect labeled(formatted("2000", compact, with_rows([(3, "elfu 0")])))
     == "compact[elfu] literal[ ] integer[2]"
 }
 
@@ -74,13 +70,13 @@ test "short forms are only used when they're asked for, and if there are any" {
 }
 
 test "a short form can put the sign next to the digits" {
-  swahili = with_forms([(3, "elfu 0;elfu -0"), (6, "0M")])
+  swahili = with_rows([(3, "elfu 0;elfu -0"), (6, "0M")])
   expect formatted("-5200", compact, swahili).text == "elfu -5.2"
   expect formatted("5200", Options { ..compact, sign: :always }, swahili).text == "elfu +5.2"
   expect formatted("-999999", compact, swahili).text == "-1M"
 }
 
 test "otherwise the sign comes before the word" {
-  description = with_forms([(3, each("elfu 0", "elfu 0;-elfu 0"))])
+  description = with_rows([(3, each("elfu 0", "elfu 0;-elfu 0"))])
   expect formatted("-5200", compact, description).text == "-elfu 5.2"
 }

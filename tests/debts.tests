@@ -1,9 +1,9 @@
 // A debt that's marked with letters which the tables' words have too.
 
 import locales { de_de, en_us, es_es, fr_fr, nl_nl }
-import numberformat { Currency, Description, Locale, Number, Options, ShortForm, SignDisplay }
+import numberformat { Currency, Description, Locale, Number, Options, SignDisplay }
 import random
-import ./helpers { formatted }
+import ./helpers { formatted, rows, verdict }
 
 fn spoken(base: Description, minus: Text) -> Text {
   formatted(
@@ -45,23 +45,10 @@ test "a debt's mark can be a word after the amount" {
     == "$5.00 dr"
 }
 
-// Returns the field that's refused, and why.
-fn verdict(description: Description) -> Text {
-  _ = Locale(description) catch e { return "{e.field} {e.problem}" }
-  "accepted"
-}
-
-// Gives the patterns to thousands, millions and so on.
-fn rows(patterns: [Str]) -> List<ShortForm> {
-  List.filled_by(patterns.size, at => {
-    ShortForm { magnitude: u16(3 * at + 3), pattern: patterns[at] }
-  })
-}
-
 test "a debt can't look like a credit of another size" {
   description = each(
     Description { ..en_us, plain_pattern: each("#,##0;#,##0K", "#,##0;#,##0 thousand") },
-    Description { plain_pattern: "0;0x", short_forms: rows(["0k", "0kx"]) },
+    Description { plain_pattern: "0;0x", short_forms: rows([(3, "0k"), (6, "0kx")]) },
   )
 
   expect verdict(description) == "plain_pattern no_sign"
@@ -71,14 +58,18 @@ test "nor like one that only adds a point, a plus or the mark for approximately"
   description = each(
     Description { ..de_de, plain_pattern: "0;0 Mio" },
     Description { ..en_us, plain_pattern: each("0;0K'.'", "0;+0K", "0;~0K") },
-    Description { plain_pattern: "0;x0", short_forms: rows(["~x0"]) },
+    Description { plain_pattern: "0;x0", short_forms: rows([(3, "~x0")]) },
     Description {
       plain_pattern: "0;c-0",
       minus: "cbc",
       approximately: "c",
-      short_forms: rows(["bc0;bc-0"]),
+      short_forms: rows([(3, "bc0;bc-0")]),
     },
-    Description { plain_pattern: "0;elfu p0", plus: "p", short_forms: rows(["elfu 0;elfu -0"]) },
+    Description {
+      plain_pattern: "0;elfu p0",
+      plus: "p",
+      short_forms: rows([(3, "elfu 0;elfu -0")]),
+    },
   )
 
   expect verdict(description) == "plain_pattern no_sign"
@@ -92,13 +83,15 @@ test "nor like one in a range" {
   expect verdict(Description {
     plain_pattern: "0;x0",
     range_separator: "x",
-    short_forms: rows(["0x"]),
+    short_forms: rows([(3, "0x")]),
   }) == "plain_pattern no_sign"
 }
 
 test "nor can its accent make one word look like another" {
-  expect verdict(Description { plain_pattern: "0;0\u{301}", short_forms: rows(["0e", "0é"]) })
-    == "plain_pattern no_sign"
+  expect verdict(Description {
+    plain_pattern: "0;0\u{301}",
+    short_forms: rows([(3, "0e"), (6, "0é")]),
+  }) == "plain_pattern no_sign"
 }
 
 test "words for the other marks don't get a harmless one refused" {
@@ -149,8 +142,8 @@ fn some_description(edit rng: random.Rng) -> Description {
     plain_pattern: "{credit};{some_affix(edit rng)}{digits}{some_affix(edit rng)}",
     percent_pattern: "0%;(0%)",
     currency_pattern: "¤0;(¤0)",
-    short_forms: rows([some_word(edit rng), some_word(edit rng)]),
-    long_forms: rows([some_word(edit rng)]),
+    short_forms: rows([(3, some_word(edit rng)), (6, some_word(edit rng))]),
+    long_forms: rows([(3, some_word(edit rng))]),
   }
 }
 

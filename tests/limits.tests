@@ -1,8 +1,8 @@
 // Answers that could surprise a reader, and that README.md warns of. If one changes, so must that.
 
 import locales { en_us, es_es }
-import numberformat { Currency, Description, Locale, Number, Options, ShortForm }
-import ./helpers { formatted }
+import numberformat { Currency, Description, Locale, Number, Options }
+import ./helpers { formatted, with_rows }
 
 const dollars = Options { style: :currency(Currency("$")) }
 
@@ -13,11 +13,7 @@ test "an invisible character beside the symbol takes away the no-break space" {
 }
 
 test "a small amount that rounds from a word into a row without one can lose its places" {
-  short_forms: List<ShortForm> = [
-    ShortForm { magnitude: 2, pattern: "0h" },
-    ShortForm { magnitude: 3, pattern: "0" },
-  ]
-  description = Description { ..en_us, short_forms }
+  description = with_rows([(2, "0h"), (3, "0")], en_us)
   expect formatted("996.25", Options { ..dollars, is_compact: true }, description).text == "$1000"
 }
 

@@ -1,6 +1,6 @@
 import locales { en_us }
 import numberformat { Description, Locale, Number, Options, PluralRules, ShortForm }
-import ./helpers { formatted }
+import ./helpers { formatted, refusal, with_rows }
 
 const long = Options { is_compact: true, is_long: true }
 
@@ -56,14 +56,6 @@ test in_uneven {
 const german = Description { plural_rules: PluralRules { one: "i = 1 and v = 0" } }
 const millions = ShortForm { magnitude: 6, pattern: "0 Millionen", one: "0 Million" }
 
-fn refusal(long_forms: List<ShortForm>, base: Description = german) -> Text {
-  _ = Locale(Description { ..base, long_forms }) catch e {
-    return "{e}".trim_prefix("the locale's ")
-  }
-
-  "accepted"
-}
-
 test "a long row is refused as a short one is, under its own field's name" {
   row = each(
     ShortForm { ..millions, few: "0 Million" },
@@ -72,15 +64,15 @@ test "a long row is refused as a short one is, under its own field's name" {
     ShortForm { magnitude: 6, pattern: each("mille", "0\u{200e}", "0000000 M", "0 M٥", "(0 M") },
   )
 
-  reason = refusal([row])
-  expect reason.starts_with("long_forms row for magnitude 6 ")
-  expect refusal([], Description { ..german, short_forms: [row] })
-    == reason.replace("long_", "short_")
+  reason = refusal(Description { ..german, long_forms: [row] })
+  expect reason.starts_with("the locale's long_forms row for magnitude 6 ")
+  expect refusal(Description { ..german, short_forms: [row] }) == reason.replace("long_", "short_")
 }
 
 test "a long row can't be repeated" {
-  expect refusal([millions]) == "accepted"
-  expect refusal([millions, millions]) == "long_forms row for magnitude 6 is given twice"
+  expect refusal(Description { ..german, long_forms: [millions] }) == "accepted"
+  expect refusal(Description { ..german, long_forms: [millions, millions] })
+    == "the locale's long_forms row for magnitude 6 is given twice"
 }
 
 test "a word can't stand for two powers, even in different tables" {
@@ -89,38 +81,40 @@ test "a word can't stand for two powers, even in different tables" {
     ShortForm { magnitude: 9, pattern: "0 Mrd", one: "0 Million" },
   )
 
-  expect refusal([millions], Description { ..german, short_forms: [row] })
-    == "long_forms row for magnitude 6 has the same text as a row that stands for another power of ten"
-  expect refusal([millions], Description { ..german, short_forms: [millions] }) == "accepted"
+  expect refusal(Description { ..german, short_forms: [row], long_forms: [millions] })
+    == "the locale's long_forms row for magnitude 6 has the same text as a row that stands for another power of ten"
+  expect refusal(Description { ..german, short_forms: [millions], long_forms: [millions] })
+    == "accepted"
 }
 
 test "a description is checked against the long forms that it inherits, unless it leaves them out" {
-  billions = Description {
-    ..en_us,
-    short_forms: [ShortForm { magnitude: 12, pattern: "0 billion" }],
-  }
-
-  expect refusal(billions.long_forms, billions)
-    == "long_forms row for magnitude 9 has the same text as a row that stands for another power of ten"
-  expect refusal([], billions) == "accepted"
+  billions = with_rows([(12, "0 billion")], en_us)
+  expect refusal(billions)
+    == "the locale's long_forms row for magnitude 9 has the same text as a row that stands for another power of ten"
+  expect refusal(Description { ..billions, long_forms: [] }) == "accepted"
 
   spelled = Description { ..en_us, plain_pattern: "#,##0;#,##0 thousand" }
-  expect refusal(spelled.long_forms, spelled)
-    == "plain_pattern must write a negative number differently from a positive one"
-  expect refusal([], spelled) == "accepted"
+  expect refusal(spelled)
+    == "the locale's plain_pattern must write a negative number differently from a positive one"
+  expect refusal(Description { ..spelled, long_forms: [] }) == "accepted"
 }
 
 test "a category's pattern can't have fewer zeros than its row's" {
-  expect refusal([ShortForm { magnitude: 7, pattern: "00 Millionen", one: "0 Million" }])
-    == "long_forms row for magnitude 7 must have the same count of zeros in all of its patterns"
+  row = ShortForm { magnitude: 7, pattern: "00 Millionen", one: "0 Million" }
+  expect refusal(Description { ..german, long_forms: [row] })
+    == "the locale's long_forms row for magnitude 7 must have the same count of zeros in all of its patterns"
 }
 
 test "a long word can't pass for a debt's mark, or for the one for approximately" {
   row = ShortForm { magnitude: 3, pattern: "0 mil", one: "elfu 0" }
-  expect refusal([row], Description { ..german, plain_pattern: each("0;0 mil", "0;elfu 0") })
-    == "plain_pattern must write a negative number differently from a positive one"
-  expect refusal([row], Description { ..german, approximately: "elfu" })
-    == "approximately must differ from long_forms"
+  expect refusal(Description {
+    ..german,
+    long_forms: [row],
+    plain_pattern: each("0;0 mil", "0;elfu 0"),
+  }) == "the locale's plain_pattern must write a negative number differently from a positive one"
+
+  expect refusal(Description { ..german, long_forms: [row], approximately: "elfu" })
+    == "the locale's approximately must differ from long_forms"
 }
 
 test "long forms can be read from JSON" {

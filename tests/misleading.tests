@@ -1,20 +1,7 @@
 // Descriptions that would show a reader another number, and their harmless neighbors.
 
-import numberformat { Description, Locale, Number, ShortForm }
-
-// Returns the field that's refused, and why.
-fn verdict(description: Description) -> Text {
-  _ = Locale(description) catch e {
-    if e.problem is :bad_short_form(row) { return "{e.field} {row.magnitude} {row.fault}" }
-    return "{e.field} {e.problem}"
-  }
-
-  "accepted"
-}
-
-fn thousands(pattern: Str, base: Description = Description {}) -> Description {
-  Description { ..base, short_forms: [ShortForm { magnitude: 3, pattern }] }
-}
+import numberformat { Description, Locale, Number }
+import ./helpers { verdict, with_rows }
 
 test "a pattern can't add a digit" {
   plain_pattern = each("#,##0'5'", "'1'0", "0;-0'0'", "0;'1'-0", "0٥")
@@ -26,15 +13,15 @@ test "a pattern can't add a digit" {
 }
 
 test "a short form can't add a digit" {
-  expect verdict(thousands(each("0'000'", "'1'0K", "0K٥"))) == "short_forms 3 has_digit"
+  expect verdict(with_rows([(3, each("0'000'", "'1'0K", "0K٥"))])) == "short_forms 3 has_digit"
 }
 
 test "the locale's own digits count, and so do those of other scripts" {
   chinese = Description { digits: "〇一二三四五六七八九" }
   expect verdict(Description { ..chinese, plain_pattern: "0五" }) == "plain_pattern has_digit"
   expect verdict(Description { ..chinese, group: each("〇", "0") }) == "group has_digit"
-  expect verdict(thousands("0一", chinese)) == "short_forms 3 has_digit"
-  expect verdict(thousands("0千", chinese)) == "accepted"
+  expect verdict(with_rows([(3, "0一")], chinese)) == "short_forms 3 has_digit"
+  expect verdict(with_rows([(3, "0千")], chinese)) == "accepted"
 }
 
 test "no mark can have a digit" {
@@ -80,7 +67,7 @@ test "nothing can reverse, erase or break up the digits" {
   char = each("\u{202e}", "\u{8}", "\r", "\n", "\u{2028}", "\u{2029}")
   expect verdict(Description { plain_pattern: "{char}0" }) == "plain_pattern disturbs_digits"
   expect verdict(Description { minus: "-{char}" }) == "minus disturbs_digits"
-  expect verdict(thousands("0K{char}")) == "short_forms 3 disturbs_digits"
+  expect verdict(with_rows([(3, "0K{char}")])) == "short_forms 3 disturbs_digits"
   expect verdict(Description { currency_pattern: "¤\t0" }) == "accepted"
 }
 
@@ -103,8 +90,8 @@ test "a mark that changes the meaning has to be visible" {
 
 test "a left-to-right mark alone isn't a separator or a short form" {
   expect verdict(Description { decimal: "\u{200e}" }) == "decimal disturbs_digits"
-  expect verdict(thousands(each("0\u{200e}", "\u{200e} 0"))) == "short_forms 3 invisible"
-  expect verdict(thousands("0K\u{200e}")) == "accepted"
+  expect verdict(with_rows([(3, each("0\u{200e}", "\u{200e} 0"))])) == "short_forms 3 invisible"
+  expect verdict(with_rows([(3, "0K\u{200e}")])) == "accepted"
 }
 
 test "a digit can't be invisible, or look like a minus" {
@@ -129,12 +116,7 @@ test "a range can't look like one number" {
 }
 
 fn thousands_and_millions(thousand: Str, million: Str) -> Text {
-  verdict(Description {
-    short_forms: [
-      ShortForm { magnitude: 3, pattern: thousand },
-      ShortForm { magnitude: 6, pattern: million },
-    ],
-  })
+  verdict(with_rows([(3, thousand), (6, million)]))
 }
 
 test thousands_and_millions {
@@ -156,7 +138,7 @@ test "a credit can't look like a debt" {
 test "a mark or a short form can't look like a minus" {
   dash = each("-", "−", "–", "－", "⁻", "\u{200e}-", "- ", "-x", "x-", "(")
   expect verdict(Description { approximately: dash }) == "approximately looks_negative"
-  expect verdict(thousands("'{dash}'0K")) == "short_forms 3 looks_negative"
+  expect verdict(with_rows([(3, "'{dash}'0K")])) == "short_forms 3 looks_negative"
 }
 
 test "a debt can't look like a credit" {
@@ -165,13 +147,14 @@ test "a debt can't look like a credit" {
   expect verdict(Description { plain_pattern: each("0;~0", "0 x;0", "0 x;x 0") })
     == "plain_pattern no_sign"
   expect verdict(Description { minus: "+", plus: "p" }) == "plain_pattern no_sign"
-  expect verdict(thousands("0K", Description { plain_pattern: "0;0K" })) == "plain_pattern no_sign"
+  expect verdict(with_rows([(3, "0K")], Description { plain_pattern: "0;0K" }))
+    == "plain_pattern no_sign"
 }
 
 test "unusual signs and harmless dashes are accepted" {
   plain_pattern =
     each("0;0-", "0;(0)", "0;▲0", "0 DR;0 CR", "+0;-0", "0+", "(net) 0", "0 e'-'mails")
-  expect verdict(thousands("0 Cr", Description { plain_pattern: "0;0 CR" })) == "accepted"
+  expect verdict(with_rows([(3, "0 Cr")], Description { plain_pattern: "0;0 CR" })) == "accepted"
   expect verdict(Description { plain_pattern }) == "accepted"
   expect verdict(Description { currency_pattern: each("¤ 0'.–'", "¤ 0',-'") }) == "accepted"
   expect verdict(Description { approximately: "〜" }) == "accepted"
@@ -185,12 +168,12 @@ test "a whole number can't look like a fraction" {
     == "currency_pattern starts_fraction"
   expect verdict(Description { plain_pattern: "'.'0", currency_decimal: ":" })
     == "plain_pattern starts_fraction"
-  expect verdict(thousands("'.'0K")) == "short_forms 3 starts_fraction"
+  expect verdict(with_rows([(3, "'.'0K")])) == "short_forms 3 starts_fraction"
   expect verdict(Description { approximately: "ca.", plain_pattern: "'रु.'0" }) == "accepted"
 }
 
 test "about 5 can't look like 5000" {
-  expect verdict(thousands("K 0", Description { approximately: "K" }))
+  expect verdict(with_rows([(3, "K 0")], Description { approximately: "K" }))
     == `approximately same_as("short_forms")`
 }
 
@@ -217,7 +200,7 @@ test "a credit can't have the locale's own minus, or be in parentheses" {
   plain_pattern = each("-0;(0)", "0▲;(0)", "a) (0);-0")
   expect verdict(Description { ..triangle, plain_pattern }) == "plain_pattern looks_negative"
   expect verdict(Description { ..triangle, approximately: "▲" }) == "approximately looks_negative"
-  expect verdict(thousands("▲0K", triangle)) == "short_forms 3 looks_negative"
+  expect verdict(with_rows([(3, "▲0K")], triangle)) == "short_forms 3 looks_negative"
   expect verdict(triangle) == "accepted"
 }
 

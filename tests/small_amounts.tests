@@ -1,8 +1,8 @@
 // Compact amounts under 1000, which keep their currency's places.
 
 import locales { de_de, en_us, ja_jp }
-import numberformat { Currency, Description, Locale, Number, Options, PluralCategory, ShortForm }
-import ./helpers { formatted, labeled }
+import numberformat { Currency, Locale, Number, Options, PluralCategory }
+import ./helpers { formatted, labeled, with_rows }
 
 fn compact(symbol: Str, places: Size = 2) -> Options {
   Options { style: :currency(Currency(symbol, places)), is_compact: true }
@@ -80,12 +80,7 @@ test "an amount gets the word for 1000 only if it rounds to 1000 in its currency
 }
 
 // It has a word for tens, and writes hundreds in full.
-const tens = Description {
-  short_forms: [
-    ShortForm { magnitude: 1, pattern: "0t" },
-    ShortForm { magnitude: 2, pattern: "0" },
-  ],
-}
+const tens = with_rows([(1, "0t"), (2, "0")])
 
 fn in_tens(value: Str, options: Options) -> Text { formatted(value, options, tens).text }
 

@@ -1,7 +1,7 @@
 // Rows whose word depends on the number.
 
 import numberformat { Description, Locale, Number, Options, PluralRules, ShortForm }
-import ./helpers { formatted }
+import ./helpers { formatted, verdict }
 
 const compact = Options { is_compact: true }
 
@@ -11,13 +11,13 @@ const arabic = Description {
 }
 
 // It has no long forms, so asking for them changes nothing.
-fn thousands(value: Str, options: Options) -> Text {
+fn in_arabic(value: Str, options: Options) -> Text {
   text = formatted(value, options, arabic).text
   expect formatted(value, Options { ..options, is_long: true }, arabic).text == text
   text
 }
 
-test thousands {
+test in_arabic {
   "2949", compact                                         => "2.9 alf"
   "2950", compact                                         => "3 alaf"
   "3500", compact                                         => "3.5 alf"
@@ -82,25 +82,14 @@ test "a row can have no word in any of its patterns" {
   expect texts_with(ShortForm { magnitude: 3, pattern: "0", one: "0" }, ["1e3"]) == ["1000"]
 }
 
-// Returns the field and the row that are refused, and why.
-fn verdict(short_forms: List<ShortForm>, base: Description = Description {}) -> Text {
-  _ = Locale(Description {
-    ..base,
-    short_forms,
-    plural_rules: PluralRules { one: "n = 1" },
-  }) catch e {
-    :bad_short_form(row) = e.problem else return "{e.field} {e.problem}"
-    return "{e.field} {row.magnitude} {row.fault}"
-  }
+const german = Description { plural_rules: PluralRules { one: "i = 1 and v = 0" } }
 
-  "accepted"
+fn row_verdict(pattern: Text, one: Text) -> Text {
+  row = ShortForm { magnitude: 6, pattern, one }
+  verdict(Description { ..german, short_forms: [row] }).trim_prefix("short_forms 6 ")
 }
 
-fn millions(pattern: Text, one: Text) -> Text {
-  verdict([ShortForm { magnitude: 6, pattern, one }]).trim_prefix("short_forms 6 ")
-}
-
-test millions {
+test row_verdict {
   "0 Millionen", "0 Million"    => "accepted"
   "0 Millionen", "00 Million"   => "zeros_differ"
   "0", "00"                     => "zeros_differ"
@@ -121,15 +110,25 @@ test millions {
 
 test "a word can't stand for two powers, whatever its category" {
   thousand = ShortForm { magnitude: 3, pattern: "0 a", one: "0 b" }
-  expect verdict([thousand, ShortForm { magnitude: 6, pattern: "0b" }]) == "short_forms 6 ambiguous"
-  expect verdict([thousand, ShortForm { magnitude: 6, pattern: "0c", one: each("0a", "0b") }])
+  million = each(
+    ShortForm { magnitude: 6, pattern: "0b" },
+    ShortForm { magnitude: 6, pattern: "0c", one: each("0a", "0b") },
+  )
+
+  expect verdict(Description { ..german, short_forms: [thousand, million] })
     == "short_forms 6 ambiguous"
-  expect verdict([thousand, ShortForm { magnitude: 4, pattern: "00b", one: "00a" }]) == "accepted"
+
+  ten_thousand = ShortForm { magnitude: 4, pattern: "00b", one: "00a" }
+  expect verdict(Description { ..german, short_forms: [thousand, ten_thousand] }) == "accepted"
 }
 
 test "a category's word can't pass for a debt's mark, or for the one for approximately" {
-  row = ShortForm { magnitude: 3, pattern: "0K", one: "Z 0" }
-  expect verdict([row], Description { plain_pattern: "0;Z 0" }) == "plain_pattern no_sign"
-  expect verdict([row], Description { approximately: "Z" })
+  base = Description {
+    ..german,
+    short_forms: [ShortForm { magnitude: 3, pattern: "0K", one: "Z 0" }],
+  }
+
+  expect verdict(Description { ..base, plain_pattern: "0;Z 0" }) == "plain_pattern no_sign"
+  expect verdict(Description { ..base, approximately: "Z" })
     == `approximately same_as("short_forms")`
 }
