@@ -3,7 +3,7 @@
 import locales { de_de, en_us, es_es, fr_fr, nl_nl }
 import numberformat { Currency, Description, Locale, Number, Options, SignDisplay }
 import random
-import ./helpers { formatted, rows, verdict }
+import ./helpers { formatted, formatted_range, rows, verdict }
 
 fn spoken(base: Description, minus: Text) -> Text {
   formatted(
@@ -28,15 +28,15 @@ const read_aloud = Description {
   approximately: "about ",
 }
 
-fn spoken_range(start: Int, end: Int, sign: SignDisplay) -> Text {
+fn spoken_range(start: Str, end: Str, sign: SignDisplay) -> Text {
   options = Options { is_compact: true, is_long: true, sign }
-  Locale(read_aloud).format_range(Number.of_int(start), Number.of_int(end), options).text
+  formatted_range(start, end, options, read_aloud).text
 }
 
 test spoken_range {
-  -5000, 3_000_000, :negative => "minus 5 thousand to 3 million"
-  -5000, 3_000_000, :always   => "minus 5 thousand to plus 3 million"
-  -4999, -5001, :negative     => "about minus 5 thousand"
+  "-5000", "3000000", :negative => "minus 5 thousand to 3 million"
+  "-5000", "3000000", :always   => "minus 5 thousand to plus 3 million"
+  "-4999", "-5001", :negative   => "about minus 5 thousand"
 }
 
 test "a debt's mark can be a word after the amount" {

@@ -9,6 +9,15 @@ pub fn formatted(
   Locale(description).format(Number.parse(value), options)
 }
 
+pub fn formatted_range(
+  start: Str,
+  end: Str,
+  options: Options = Options {},
+  description: Description = Description {},
+) -> Formatted {
+  Locale(description).format_range(Number.parse(start), Number.parse(end), options)
+}
+
 // Shows each part with its label, as in "integer[1] decimal[.] fraction[5]".
 pub fn labeled(result: Formatted) -> Text {
   result.parts.map(part => "{part.kind}[{part.text}]").join(" ")

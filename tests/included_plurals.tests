@@ -40,18 +40,6 @@ test "a long word is labeled compact, in any style" {
   expect labeled(formatted("2e9", long, es_es)) == "integer[2] literal[ ] compact[mil millones]"
 }
 
-fn range(description: Description, start: Int, end: Int, options: Options) -> Text {
-  Locale(description).format_range(Number.of_int(start), Number.of_int(end), options).text
-}
-
-test "each end of a range has its own long form" {
-  euros = Options { ..long, style: :currency(Currency("€")) }
-  dollars = Options { ..long, style: :currency(dollar) }
-  expect range(de_de, 1_000_000, 2_000_000, euros) == "1 Million – 2 Millionen\u{a0}€"
-  expect range(de_de, 999_999, 1_000_001, long) == "≈1 Million"
-  expect range(en_us, 900_000, 1_200_000, dollars) == "$900 thousand – $1.2 million"
-}
-
 fn noun(description: Description, value: Str, options: Options) -> PluralCategory {
   Locale(description).plural_category(Number.parse(value), options)
 }

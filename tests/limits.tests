@@ -1,8 +1,8 @@
 // Answers that could surprise a reader, and that README.md warns of. If one changes, so must that.
 
 import locales { en_us, es_es }
-import numberformat { Currency, Description, Locale, Number, Options }
-import ./helpers { formatted, with_rows }
+import numberformat { Currency, Description, Options }
+import ./helpers { formatted, formatted_range, with_rows }
 
 const dollars = Options { style: :currency(Currency("$")) }
 
@@ -33,8 +33,7 @@ test "hiding the sign doesn't remove a pattern's own plus" {
 
 test "a range with no symbol can be misread, though both ends have a word" {
   long = Options { is_compact: true, is_long: true }
-  expect Locale(es_es).format_range(Number.of_int(2000), Number.of_int(5_000_000_000), long).text
-    == "2 mil - 5 mil millones"
+  expect formatted_range("2000", "5000000000", long, es_es).text == "2 mil - 5 mil millones"
 }
 
 test "one style's debt can look like another's credit" {

@@ -1,8 +1,8 @@
 // A right-to-left symbol mustn't change the order in which the rest of an amount is displayed.
 
 import locales
-import numberformat { Currency, Description, Formatted, Locale, Number, Options }
-import ./helpers { chars_in, formatted, labeled }
+import numberformat { Currency, Description, Locale, Number, Options }
+import ./helpers { chars_in, formatted, formatted_range, labeled }
 
 const dirham = "\u{62f}.\u{625}"
 const afghani = "\u{60b}"
@@ -10,10 +10,6 @@ const afghani = "\u{60b}"
 fn price(symbol: Str) -> Options { Options { style: :currency(Currency(symbol)) } }
 
 fn ledger(symbol: Str) -> Options { Options { style: :accounting(Currency(symbol)) } }
-
-fn between(start: Int, end: Int, options: Options, description: Description) -> Formatted {
-  Locale(description).format_range(Number.of_int(start), Number.of_int(end), options)
-}
 
 // Puts ASCII in place of what an editor would hide or reorder.
 fn legible(text: Str) -> Text {
@@ -36,16 +32,16 @@ test amount {
   "5", price("{dirham}\u{200f}"), locales.en_us => "<D\u{200f}>_5.00"
 }
 
-fn range(start: Int, end: Int, symbol: Str, description: Description) -> Text {
-  legible(between(start, end, price(symbol), description).text)
+fn prices(start: Str, end: Str, symbol: Str, description: Description) -> Text {
+  legible(formatted_range(start, end, price(symbol), description).text)
 }
 
 // The marks don't count toward the length of a symbol that may be shared.
-test range {
-  3, 5, dirham, locales.en_us  => "<D>_3.00–5.00"
-  -3, 5, dirham, locales.en_us => "-<D>_3.00 – <D>_5.00"
-  3, 5, afghani, locales.en_us => "<A>3.00 – <A>5.00"
-  -3, 5, dirham, locales.de_de => "-3,00_<D> – 5,00_<D>"
+test prices {
+  "3", "5", dirham, locales.en_us  => "<D>_3.00–5.00"
+  "-3", "5", dirham, locales.en_us => "-<D>_3.00 – <D>_5.00"
+  "3", "5", afghani, locales.en_us => "<A>3.00 – <A>5.00"
+  "-3", "5", dirham, locales.de_de => "-3,00_<D> – 5,00_<D>"
 }
 
 test "a compact amount's symbol is isolated too" {

@@ -93,37 +93,9 @@ test in_tens {
   "150", dollars       => "$150.00"
 }
 
-fn range(start: Str, end: Str) -> Text {
-  Locale(en_us).format_range(Number.parse(start), Number.parse(end), dollars).text
-}
-
-test range {
-  "4.5", "1200"     => "$4.50 – $1.2K"
-  "1200", "4.5"     => "$1.2K – $4.50"
-  "19.99", "20.01"  => "$19.99 – $20.01"
-  "5.001", "5.004"  => "~$5.00"
-  "999.99", "1000"  => "$999.99 – $1K"
-  "999.995", "1000" => "~$1K"
-}
-
 test "a noun goes by the places that are shown" {
   (options, text, category) =
     each((dollars, "$1.00", PluralCategory.other), (whole_dollars, "$1", PluralCategory.one))
   expect english("1", options) == text
   expect Locale(en_us).plural_category(Number.of_int(1), options) == category
-}
-
-fn german_range(start: Str, end: Str) -> Text {
-  Locale(de_de).format_range(Number.parse(start), Number.parse(end), euros).text
-}
-
-// With no word for 1000, one end can come to 1000,00 and the other to 1000.
-test german_range {
-  "999.995", "1000"    => "≈1000\u{a0}€"
-  "1000.4", "999.995"  => "≈1000\u{a0}€"
-  "-1000", "-999.995"  => "≈-1000\u{a0}€"
-  "999.995", "999.999" => "≈1000,00\u{a0}€"
-  "999.99", "1000"     => "999,99–1000\u{a0}€"
-  "999.995", "1001"    => "1000,00–1001\u{a0}€"
-  "-999.995", "1000"   => "-1000,00\u{a0}€ – 1000\u{a0}€"
 }

@@ -1,7 +1,7 @@
 // Rows whose word depends on the number.
 
-import numberformat { Description, Locale, Number, Options, PluralRules, ShortForm }
-import ./helpers { formatted, verdict }
+import numberformat { Description, Options, PluralRules, ShortForm }
+import ./helpers { formatted, formatted_range, verdict }
 
 const compact = Options { is_compact: true }
 
@@ -28,8 +28,7 @@ test in_arabic {
 }
 
 test "each end of a range has its own word" {
-  expect Locale(arabic).format_range(Number.of_int(2000), Number.of_int(2999), compact).text
-    == "2 alf – 3 alaf"
+  expect formatted_range("2000", "2999", compact, arabic).text == "2 alf – 3 alaf"
 }
 
 const five_rules = PluralRules {
