@@ -22,14 +22,6 @@ test verdict {
   Description { plain_pattern: "0;0", approximately: "-" }                   => "approximately looks_negative"
 }
 
-test "there have to be ten different digits" {
-  digits = each("", "012345678", "0123456780", "0123456789A", "01234567899")
-  expect Locale(Description { digits }) fails InvalidLocale {
-    field: "digits",
-    problem: :not_ten_digits,
-  }
-}
-
 test "a pattern can't lose the sign" {
   expect Locale(Description {
     plain_pattern: each("0;0", "0;+0", "-0;-0", "'-'0;-0", "0;'+'0", "0;0 "),

@@ -1,7 +1,7 @@
 // Descriptions that would show a reader another number, and their harmless neighbors.
 
-import numberformat { Description, Locale, Number }
-import ./helpers { verdict, with_rows }
+import numberformat { Description }
+import ./helpers { chars_in, is_accepted, verdict, with_rows }
 
 test "a pattern can't add a digit" {
   plain_pattern = each("#,##0'5'", "'1'0", "0;-0'0'", "0;'1'-0", "0٥")
@@ -35,34 +35,6 @@ test "no mark can have a digit" {
   expect verdict(Description { currency_group: "0" }) == "currency_group has_digit"
 }
 
-test "each digit has to stand for itself" {
-  digits = each("1234567890", "9876543210", "0123456798", "١٠٢٣٤٥٦٧٨٩")
-  expect verdict(Description { digits }) == "digits not_ten_digits"
-}
-
-test "so does a numeral that Unicode doesn't call a digit" {
-  digits = each(
-    "一二三四五六七八九〇",
-    "〇一二三四六五七八九",
-    "壹贰叁肆伍陆柒捌玖零",
-    "❶❷❸❹❺❻❼❽❾⓿",
-    "➀➁➂➃➄➅➆➇➈➉",
-    "፩፪፫፬፭፮፯፰፱፲",
-    "〡〢〣〤〥〦〧〨〩〇",
-  )
-
-  expect verdict(Description { digits }) == "digits not_ten_digits"
-}
-
-fn five_in(digits: Text) -> Text { Locale(Description { digits }).format(Number.of_int(5)).text }
-
-test five_in {
-  "〇一二三四五六七八九" => "五"
-  "零壹贰叁肆伍陆柒捌玖" => "伍"
-  "⓪①②③④⑤⑥⑦⑧⑨"           => "⑤"
-  "abcdefghij"           => "f"
-}
-
 test "nothing can reverse, erase or break up the digits" {
   char = each("\u{202e}", "\u{8}", "\r", "\n", "\u{2028}", "\u{2029}")
   expect verdict(Description { plain_pattern: "{char}0" }) == "plain_pattern disturbs_digits"
@@ -92,11 +64,6 @@ test "a left-to-right mark alone isn't a separator or a short form" {
   expect verdict(Description { decimal: "\u{200e}" }) == "decimal disturbs_digits"
   expect verdict(with_rows([(3, each("0\u{200e}", "\u{200e} 0"))])) == "short_forms 3 invisible"
   expect verdict(with_rows([(3, "0K\u{200e}")])) == "accepted"
-}
-
-test "a digit can't be invisible, or look like a minus" {
-  zero = each(" ", "\u{200e}", "−")
-  expect verdict(Description { digits: "{zero}123456789" }) == "digits not_ten_digits"
 }
 
 test "marks can't differ only in ways that a reader would miss" {
@@ -183,9 +150,23 @@ test "a control or a format character can't stand for a digit, a sign or a separ
   expect verdict(Description { decimal: "\u{13430}" }) == "decimal invisible"
 }
 
-test "digits are compared by how they look" {
-  digits = each("¹⁰²³⁴⁵⁶⁷⁸⁹", "AＡ23456789", "．123456789", "⁻123456789", "\u{301}123456789")
-  expect verdict(Description { digits }) == "digits not_ten_digits"
+test "no control, format character or space can carry a meaning alone" {
+  for char in ["Cc", "Cf", "Z"].flat_map(chars_in) {
+    mark = "{char}"
+    descriptions = [
+      Description { digits: "{mark}123456789" },
+      Description { decimal: mark },
+      Description { currency_decimal: mark },
+      Description { minus: mark },
+      Description { percent: mark },
+      Description { range_separator: mark },
+      Description { approximately: mark },
+      Description { plain_pattern: "0;0{mark}" },
+      with_rows([(3, "0K"), (6, "0K{mark}")]),
+    ]
+
+    expect descriptions.filter(is_accepted) == []
+  }
 }
 
 // Its debts are in parentheses, so its minus is left over to be misused.

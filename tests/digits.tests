@@ -1,26 +1,53 @@
-// Tries Unicode's characters in the places of a description where a reader has to recognize them.
+// Which characters can be a locale's digits, and in which places.
 
-import numberformat { Description }
+import numberformat { Description, InvalidLocale, Locale }
 import unicode
-import ./helpers { chars_in, is_accepted, with_rows }
+import ./helpers { chars_in, formatted, is_accepted, verdict }
 
-test "no control, format character or space can carry a meaning alone" {
-  for char in ["Cc", "Cf", "Z"].flat_map(chars_in) {
-    mark = "{char}"
-    descriptions = [
-      Description { digits: "{mark}123456789" },
-      Description { decimal: mark },
-      Description { currency_decimal: mark },
-      Description { minus: mark },
-      Description { percent: mark },
-      Description { range_separator: mark },
-      Description { approximately: mark },
-      Description { plain_pattern: "0;0{mark}" },
-      with_rows([(3, "0K"), (6, "0K{mark}")]),
-    ]
-
-    expect descriptions.filter(is_accepted) == []
+test "there have to be ten different digits" {
+  digits = each("", "012345678", "0123456780", "0123456789A", "01234567899")
+  expect Locale(Description { digits }) fails InvalidLocale {
+    field: "digits",
+    problem: :not_ten_digits,
   }
+}
+
+test "each digit has to stand for itself" {
+  digits = each("1234567890", "9876543210", "0123456798", "١٠٢٣٤٥٦٧٨٩")
+  expect verdict(Description { digits }) == "digits not_ten_digits"
+}
+
+test "so does a numeral that Unicode doesn't call a digit" {
+  digits = each(
+    "一二三四五六七八九〇",
+    "〇一二三四六五七八九",
+    "壹贰叁肆伍陆柒捌玖零",
+    "❶❷❸❹❺❻❼❽❾⓿",
+    "➀➁➂➃➄➅➆➇➈➉",
+    "፩፪፫፬፭፮፯፰፱፲",
+    "〡〢〣〤〥〦〧〨〩〇",
+  )
+
+  expect verdict(Description { digits }) == "digits not_ten_digits"
+}
+
+fn five_in(digits: Text) -> Text { formatted("5", description: Description { digits }).text }
+
+test five_in {
+  "〇一二三四五六七八九" => "五"
+  "零壹贰叁肆伍陆柒捌玖" => "伍"
+  "⓪①②③④⑤⑥⑦⑧⑨"           => "⑤"
+  "abcdefghij"           => "f"
+}
+
+test "a digit can't be invisible, or look like a minus" {
+  zero = each(" ", "\u{200e}", "−")
+  expect verdict(Description { digits: "{zero}123456789" }) == "digits not_ten_digits"
+}
+
+test "digits are compared by how they look" {
+  digits = each("¹⁰²³⁴⁵⁶⁷⁸⁹", "AＡ23456789", "．123456789", "⁻123456789", "\u{301}123456789")
+  expect verdict(Description { digits }) == "digits not_ten_digits"
 }
 
 const letters = "ABCDEFGHIJ"
