@@ -29,3 +29,9 @@ test "plural rules can be read from JSON, and `other` has none" {
     == Description { plural_rules: PluralRules { one: "n = 1" } }
   expect Description.from_json(`{"plural_rules": {"other": "n = 1"}}`) fails json.Error { .. }
 }
+
+test "long forms can be read from JSON" {
+  millions = ShortForm { magnitude: 6, pattern: "0 Millionen", one: "0 Million" }
+  text = `{"long_forms": [{"magnitude": 6, "pattern": "0 Millionen", "one": "0 Million"}]}`
+  expect Description.from_json(text) == Description { long_forms: [millions] }
+}

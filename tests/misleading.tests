@@ -1,4 +1,5 @@
-// Descriptions that would show a reader another number, and their harmless neighbors.
+// Descriptions that would show a reader another number, and their harmless neighbors. There are
+// more on particular subjects in digits.tests, refused_rows.tests and debts.tests.
 
 import numberformat { Description }
 import ./helpers { chars_in, is_accepted, verdict, with_rows }
@@ -10,10 +11,6 @@ test "a pattern can't add a digit" {
   expect verdict(Description { currency_pattern: "¤'1'0" }) == "currency_pattern has_digit"
   expect verdict(Description { accounting_pattern: "¤0;(¤0'1')" }) == "accounting_pattern has_digit"
   expect verdict(Description { plain_pattern: "0 m²" }) == "accepted"
-}
-
-test "a short form can't add a digit" {
-  expect verdict(with_rows([(3, each("0'000'", "'1'0K", "0K٥"))])) == "short_forms 3 has_digit"
 }
 
 test "the locale's own digits count, and so do those of other scripts" {
@@ -80,18 +77,6 @@ test "a range can't look like one number" {
   expect verdict(Description { range_separator: ":", currency_group: ":" })
     == `range_separator same_as("currency_group")`
   expect verdict(Description { range_separator: each("..", "…", "-", " to ") }) == "accepted"
-}
-
-fn thousands_and_millions(thousand: Str, million: Str) -> Text {
-  verdict(with_rows([(3, thousand), (6, million)]))
-}
-
-test thousands_and_millions {
-  "0K", "0 K"        => "short_forms 6 ambiguous"
-  "0K", "0K\u{200f}" => "short_forms 6 ambiguous"
-  "K 0", "Ｋ0"       => "short_forms 6 ambiguous"
-  "0m", "0M"         => "accepted"
-  "0K", "0000 K"     => "accepted"
 }
 
 test "a credit can't look like a debt" {

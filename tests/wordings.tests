@@ -1,7 +1,7 @@
 // Rows whose word depends on the number.
 
 import numberformat { Description, Options, PluralRules, ShortForm }
-import ./helpers { formatted, formatted_range, verdict }
+import ./helpers { formatted, formatted_range }
 
 const compact = Options { is_compact: true }
 
@@ -79,55 +79,4 @@ test "each wording has its own place for the sign" {
 
 test "a row can have no word in any of its patterns" {
   expect texts_with(ShortForm { magnitude: 3, pattern: "0", one: "0" }, ["1e3"]) == ["1000"]
-}
-
-const german = Description { plural_rules: PluralRules { one: "i = 1 and v = 0" } }
-
-fn row_verdict(pattern: Text, one: Text) -> Text {
-  row = ShortForm { magnitude: 6, pattern, one }
-  verdict(Description { ..german, short_forms: [row] }).trim_prefix("short_forms 6 ")
-}
-
-test row_verdict {
-  "0 Millionen", "0 Million"    => "accepted"
-  "0 Millionen", "00 Million"   => "zeros_differ"
-  "0", "00"                     => "zeros_differ"
-  "0 Millionen", "0"            => "only_some_have_word"
-  "0 ", "0 Million"             => "only_some_have_word"
-  "0 Millionen", "Million"      => "bad_pattern(no_digits)"
-  "0 Millionen", ""             => "bad_pattern(no_digits)"
-  "0 Millionen", "0 Million-"   => "not_zeros_and_text"
-  "0 Millionen", "0 Mi11ion"    => "bad_pattern(unsupported)"
-  "0 Millionen", "0 M;0 M"      => "misplaced_minus"
-  "0 Millionen", "0\u{200e}"    => "invisible"
-  "0 Millionen", "0 Mi'11'ion"  => "has_digit"
-  "0 Millionen", "'1'0 Million" => "has_digit"
-  "0 Millionen", "0 Million\n"  => "disturbs_digits"
-  "0 Millionen", "0 Million–"   => "looks_negative"
-  "0 Millionen", "'.'0 Million" => "starts_fraction"
-}
-
-test "a word can't stand for two powers, whatever its category" {
-  thousand = ShortForm { magnitude: 3, pattern: "0 a", one: "0 b" }
-  million = each(
-    ShortForm { magnitude: 6, pattern: "0b" },
-    ShortForm { magnitude: 6, pattern: "0c", one: each("0a", "0b") },
-  )
-
-  expect verdict(Description { ..german, short_forms: [thousand, million] })
-    == "short_forms 6 ambiguous"
-
-  ten_thousand = ShortForm { magnitude: 4, pattern: "00b", one: "00a" }
-  expect verdict(Description { ..german, short_forms: [thousand, ten_thousand] }) == "accepted"
-}
-
-test "a category's word can't pass for a debt's mark, or for the one for approximately" {
-  base = Description {
-    ..german,
-    short_forms: [ShortForm { magnitude: 3, pattern: "0K", one: "Z 0" }],
-  }
-
-  expect verdict(Description { ..base, plain_pattern: "0;Z 0" }) == "plain_pattern no_sign"
-  expect verdict(Description { ..base, approximately: "Z" })
-    == `approximately same_as("short_forms")`
 }
