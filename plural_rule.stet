@@ -1,6 +1,6 @@
 // Reads CLDR's plural rules, such as "v = 0 and i % 10 = 2..4 and i % 100 != 12..14".
 
-// These are CLDR's letters, which README.md explains.
+// These are CLDR's letters, which NOTES.md explains.
 pub type Operand = n | i | v | f | w | t | e | c
 
 const max_digits = 9
