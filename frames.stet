@@ -91,9 +91,12 @@ fn Cues.starts_fraction(self, frame: Frame) -> Bool {
 }
 
 fn Locale.check_frames(self) fails InvalidLocale {
+  // They're usually the same, and each one may cost a search for a frame's last word.
+  var decimals: List<Text> = [look_of(@separators.decimal), look_of(@money_separators.decimal)]
+  decimals.dedup()
   cues = Cues {
     minus: look_of(@description.minus),
-    decimals: [look_of(@separators.decimal), look_of(@money_separators.decimal)],
+    decimals,
     approximately: Frame(@description.approximately),
   }
 
